@@ -25,3 +25,25 @@ pub proof fn sums_add(a: Int, b: Int, c: Int, d: Int, times: Int, hours: Int) {
   wrap_early(a + b, times, c + d, hours)
   wrap_early(a + times * c, 1, b + times * d, hours)
 }
+
+// Going forward by the gap between two values leads from one to the other.
+pub proof fn gap_closes(from: Int, to: Int, hours: Int) {
+  require 0 <= from < hours, 0 <= to < hours
+  claim (from + (to + hours - from) % hours) % hours == to
+
+  wrap_early(from, 1, to + hours - from, hours)
+  turns_vanish(to, 1, hours)
+}
+
+// If a step has an inverse, it takes a whole turn's worth of steps to get back to the start.
+pub proof fn no_early_return(start: Int, times: Int, step: Int, inverse: Int, hours: Int) {
+  require 0 <= start < hours, 0 <= times < hours, step >= 0, inverse >= 0
+  require inverse * step % hours == 1, (start + times * step) % hours == start
+  claim times == 0
+
+  turns = (start + times * step) / hours
+  multiply_both_sides(times * step, turns * hours, inverse)
+  multiply_both_sides(inverse * step, 1 + inverse * step / hours * hours, times)
+  turns_vanish(times, times * (inverse * step / hours), hours)
+  turns_vanish(0, turns * inverse, hours)
+}

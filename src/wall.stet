@@ -142,3 +142,28 @@ pub fn Wall.plus(self, times: Value, other: Wall, width: Width, hours: Hours) ->
 
   sum
 }
+
+pub proof fn on_the_clock(wall: Wall, brick: Brick, width: Width, hours: Hours) {
+  require wall.adds_up(width, hours), brick.is_in(width)
+  claim wall.at(brick) < hours and wall.at(brick) % hours == wall.at(brick)
+
+  prove wall.is_right_at(brick, hours)
+}
+
+pub proof fn zeros_add_up(width: Width, hours: Hours) {
+  claim Wall {}.adds_up(width, hours)
+  claim every brick: Brick { Wall {}.at(brick) == 0 }
+}
+
+pub proof fn top_row_fixes(a: Wall, b: Wall, brick: Brick, width: Width, hours: Hours) {
+  require a.adds_up(width, hours), b.adds_up(width, hours), brick.is_in(width)
+  require every column in 0..width { a.cells[0][column] == b.cells[0][column] }
+  decreases brick.row
+  claim a.at(brick) == b.at(brick)
+
+  if brick.row > 0 {
+    top_row_fixes(a, b, Brick { row: brick.row - 1, column: brick.column }, width, hours)
+    top_row_fixes(a, b, Brick { row: brick.row - 1, column: brick.column + 1 }, width, hours)
+    prove a.is_right_at(brick, hours) and b.is_right_at(brick, hours)
+  }
+}

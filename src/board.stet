@@ -1,0 +1,162 @@
+// The cards that have been played on a triangle, and what follows from them.
+//
+// This is Gaussian elimination, kept up to date one card at a time. Any completion is fixed by its
+// values on `width` well-chosen bricks, which start as the top row. Each of those has a lever,
+// which says how every other brick moves with it. Playing a card trades a free lever for one on the
+// card's brick, and holds that one still. A brick is decided when no free lever moves it.
+part proofs/board
+
+import ./dial { Dial, Hours, Value }
+import ./remainders
+import ./wall { Brick, Wall, Width, on_the_clock, top_row_fixes, zeros_add_up }
+
+// A value on a brick.
+pub data Fact { brick: Brick, value: Value }
+
+// Raising `brick` by 1, while the other levers' bricks stay put, raises the whole wall by `effect`.
+data Lever { brick: Brick, effect: Wall }
+
+pub type Board {
+  pub readonly width: Width,
+  pub readonly dial: Dial,
+  pub readonly played: List<Fact>,
+  pub readonly example: Wall,
+  levers: List<Lever>,  // The played bricks' come first, and the rest are free.
+}
+  // The cards never contradict each other: there's always a way to finish the triangle.
+  claim completes(@example, @played, @width, @dial.hours)
+  claim @played.size <= @width and @levers.size == @width
+  claim every at, card in @played { @levers[at].brick == card.brick }
+  claim are_independent(@levers, @width, @dial.hours)
+  claim fix_every_brick(@levers, @width, @dial.hours)
+
+// The wall satisfies every sum, and has each card's value on the card's brick.
+pub spec fn completes(wall: Wall, cards: [Fact], width: Width, hours: Hours) -> Bool {
+  wall.adds_up(width, hours) and every card in cards { wall.at(card.brick) == card.value }
+}
+
+pub spec fn Board.is_completion(self, wall: Wall) -> Bool {
+  completes(wall, @played, @width, @dial.hours)
+}
+
+// All completions of the triangle give the brick this value.
+pub spec fn Board.forces(self, brick: Brick, value: Value) -> Bool {
+  every wall: Wall {
+    if @is_completion(wall) { wall.at(brick) == value }
+  }
+}
+
+pub fn Board.new(width: Width, dial: Dial) -> Board {
+  claim result.width == width and result.dial == dial and result.played.is_empty()
+
+  var levers = List<Lever>()
+  for column in 0..width {
+    invariant levers.size == column and are_top_row(levers, width, dial.hours)
+
+    effect = Wall.from_one(column, width, dial.hours)
+    levers.push(Lever { brick: Brick { row: 0, column }, effect })
+  }
+
+  proof top_row_fixes_every_brick(levers, width, dial.hours)
+  proof zeros_add_up(width, dial.hours)
+  Board { width, dial, played: [], example: Wall {}, levers }
+}
+
+// Finds a free lever that moves the brick.
+fn Board.find_lever(self, brick: Brick) -> Size? {
+  claim if result is some(at) {
+    @played.size <= at < @width and @levers[at].effect.at(brick) != 0
+  }
+
+  claim if result is none {
+    every at in @played.size..@width { @levers[at].effect.at(brick) == 0 }
+  }
+
+  for at in @played.size..@width {
+    if @levers[at].effect.at(brick) != 0 { return at }
+  }
+
+  none
+}
+
+// Returns the value that the brick must have, or none if it's undecided.
+pub fn Board.value(self, brick: Brick) -> Value? {
+  require brick.is_in(@width)
+  claim every value: Value { (result == value) == @forces(brick, value) }
+
+  proof value_is_exact(self, brick)
+  if @find_lever(brick) is none { @example.at(brick) } else { none }
+}
+
+// Every brick is decided once a card has been played for each row.
+pub fn Board.is_finished(self) -> Bool { @played.size == @width }
+
+// Returns the board after a card is played on an undecided brick. Any value will do.
+pub fn Board.with_card(self, card: Fact) -> Board {
+  require card.brick.is_in(@width), card.value < @dial.hours, @value(card.brick) is none
+  claim result.width == @width and result.dial == @dial and result.played == @played + [card]
+
+  hours = @dial.hours
+  slot = @played.size
+  var levers = copy @levers
+  found = @find_lever(card.brick) else panic("an undecided brick has a free lever")
+  levers.swap(slot, found)
+  proof order_is_ignored(@levers, levers, slot, found, @width, hours)
+  traded = trade(levers, slot, card.brick, @width, @dial)
+
+  // The new lever moves no brick that was played before, so it can set this one to any value.
+  prove @example.is_right_at(card.brick, hours)
+  gap = (card.value + hours - @example.at(card.brick)) % hours
+  example = @example.plus(gap, traded[slot].effect, @width, hours)
+  proof remainders.gap_closes(@example.at(card.brick), card.value, hours)
+  prove every at, earlier in @played { example.at(earlier.brick) == earlier.value } by {
+    prove traded[at].brick == earlier.brick and traded[slot].effect.at(traded[at].brick) == 0
+    on_the_clock(@example, earlier.brick, @width, hours)
+  }
+
+  prove example.at(card.brick) == card.value
+  Board { width: @width, dial: @dial, played: @played + [card], example, levers: traded }
+}
+
+// Replaces the lever in `slot` with one on `brick`, and eliminates that brick from all the others.
+fn trade(levers: [Lever], slot: Size, brick: Brick, width: Width, dial: Dial) -> List<Lever> {
+  proved require slot < levers.size and brick.is_in(width) and levers[slot].effect.at(brick) != 0
+  proved require are_independent(levers, width, dial.hours)
+  proved require fix_every_brick(levers, width, dial.hours)
+  claim moves_one_lever(levers, result, slot, brick)
+  claim are_independent(result, width, dial.hours) and fix_every_brick(result, width, dial.hours)
+
+  hours = dial.hours
+  moved = levers[slot].effect
+  proof on_the_clock(moved, brick, width, hours)
+  inverse = dial.inverse(moved.at(brick))
+  proof zeros_add_up(width, hours)
+  unit = Lever { brick, effect: Wall {}.plus(inverse, moved, width, hours) }
+  prove unit.effect.at(brick) == 1
+  prove every at, lever in levers { at == slot or unit.effect.at(lever.brick) == 0 }
+  traded = List.filled_by(levers.size, at => {
+    if at == slot { unit } else { levers[at].eliminate(unit, width, hours) }
+  })
+
+  prove moves_one_lever(levers, traded, slot, brick)
+  proof trade_fixes_every_brick(levers, traded, slot, brick, inverse, width, hours)
+  traded
+}
+
+// Takes away enough of `unit` that this lever no longer moves its brick.
+fn Lever.eliminate(self, unit: Lever, width: Width, hours: Hours) -> Lever {
+  proved require unit.brick.is_in(width) and unit.effect.at(unit.brick) == 1
+  proved require @effect.adds_up(width, hours) and unit.effect.adds_up(width, hours)
+  claim result.brick == @brick and result.effect.adds_up(width, hours)
+  claim result.effect.at(unit.brick) == 0
+  claim every brick: Brick {
+    if brick.is_in(width) and unit.effect.at(brick) == 0 {
+      result.effect.at(brick) == @effect.at(brick)
+    }
+  }
+
+  proof on_the_clock(@effect, unit.brick, width, hours)
+  proof remainders.gap_closes(@effect.at(unit.brick), 0, hours)
+  times = (hours - @effect.at(unit.brick)) % hours
+  Lever { brick: @brick, effect: @effect.plus(times, unit.effect, width, hours) }
+}

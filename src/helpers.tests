@@ -1,0 +1,48 @@
+// What several modules' tests share.
+import ./board { Board, Fact }
+import ./dial { Dial, Hours, Value }
+import ./wall { Brick, Width }
+
+pub fn dial_of(hours: Hours) -> Dial { Dial.of(hours) else panic("{hours} isn't prime") }
+
+// Reads a name such as "b3", which is the third brick in the second row.
+pub fn named(name: Str) -> Brick { Brick { row: name[0] - 'a', column: name[1] - '1' } }
+
+pub fn fact(name: Str, value: Value) -> Fact { Fact { brick: named(name), value } }
+
+pub fn board_with(width: Width, hours: Hours, cards: [Fact]) -> Board {
+  var board = Board(width, dial_of(hours))
+  for card in cards { board = board.with_card(card) }
+  board
+}
+
+// A triangle that's small enough to list every way of filling it.
+pub table Small | width: Width | hours: Hours {
+  tiny          | 2            | 11
+  wide          | 8            | 2
+  middle        | 5            | 3
+  narrow        | 4            | 5
+}
+
+// A filled triangle, as its rows.
+pub type Rows = List<List<Int>>
+
+// Lists every triangle that satisfies the sums, by trying every top row.
+pub fn all_triangles(width: Int, hours: Int) -> List<Rows> {
+  List.filled_by(hours.pow(width), number => {
+    var rows: Rows = [List.filled_by(width, place => number / hours.pow(place) % hours)]
+    for row in 1..width {
+      rows.push(
+        List.filled_by(width - row, at => (rows[row - 1][at] + rows[row - 1][at + 1]) % hours)
+      )
+    }
+
+    rows
+  })
+}
+
+// Returns the value that all of these triangles give the brick, if they agree.
+pub fn common_value(triangles: [Rows], brick: Brick) -> Int? {
+  value = triangles[0][brick.row][brick.column]
+  if triangles.all(rows => rows[brick.row][brick.column] == value) { value } else { none }
+}
