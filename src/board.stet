@@ -8,7 +8,7 @@ part proofs/board
 
 import ./dial { Dial, Hours, Value }
 import ./remainders
-import ./wall { Brick, Wall, Width, on_the_clock, top_row_fixes, zeros_add_up }
+import ./wall { Brick, Wall, Width, on_the_clock, one_runs_down, top_row_fixes, zeros_add_up }
 
 // A value on a brick.
 pub data Fact { brick: Brick, value: Value }
@@ -48,6 +48,9 @@ pub spec fn Board.forces(self, brick: Brick, value: Value) -> Bool {
 
 pub fn Board.new(width: Width, dial: Dial) -> Board {
   claim result.width == width and result.dial == dial and result.played.is_empty()
+  claim every brick: Brick {
+    if brick.is_in(width) { result.value(brick) is none }
+  }
 
   var levers = List<Lever>()
   for column in 0..width {
@@ -59,6 +62,12 @@ pub fn Board.new(width: Width, dial: Dial) -> Board {
 
   proof top_row_fixes_every_brick(levers, width, dial.hours)
   proof zeros_add_up(width, dial.hours)
+  prove every brick: Brick {
+    if brick.is_in(width) { levers[brick.column].effect.at(brick) == 1 }
+  } by {
+    one_runs_down(levers[brick.column].effect, brick.column, brick, width, dial.hours)
+  }
+
   Board { width, dial, played: [], example: Wall {}, levers }
 }
 
@@ -116,6 +125,25 @@ pub fn Board.with_card(self, card: Fact) -> Board {
 
   prove example.at(card.brick) == card.value
   Board { width: @width, dial: @dial, played: @played + [card], example, levers: traded }
+}
+
+// A brick that's decided keeps its value when another card is played.
+pub proof fn decided_bricks_stay(before: Board, after: Board, card: Fact) {
+  require after.width == before.width,
+    after.dial == before.dial,
+    after.played == before.played + [card]
+  claim every brick: Brick {
+    if brick.is_in(before.width) and before.value(brick) is some(value) {
+      after.value(brick) == value
+    }
+  } by {
+    prove every wall: Wall {
+      if after.is_completion(wall) { before.is_completion(wall) }
+    }
+
+    prove before.forces(brick, before.example.at(brick))
+    prove after.forces(brick, before.example.at(brick))
+  }
 }
 
 // Replaces the lever in `slot` with one on `brick`, and eliminates that brick from all the others.

@@ -167,3 +167,38 @@ pub proof fn top_row_fixes(a: Wall, b: Wall, brick: Brick, width: Width, hours: 
     prove a.is_right_at(brick, hours) and b.is_right_at(brick, hours)
   }
 }
+
+// A lone 1 in the top row runs down its own column, and never reaches the columns after it.
+pub proof fn one_runs_down(
+  wall: Wall,
+  top_column: Index,
+  brick: Brick,
+  width: Width,
+  hours: Hours,
+) {
+  require wall.adds_up(width, hours), brick.is_in(width), brick.column >= top_column
+  require every column in 0..width {
+    wall.cells[0][column] == if column == top_column { 1 } else { 0 }
+  }
+
+  decreases brick.row
+  claim wall.at(brick) == if brick.column == top_column { 1 } else { 0 }
+
+  if brick.row > 0 {
+    one_runs_down(
+      wall,
+      top_column,
+      Brick { row: brick.row - 1, column: brick.column },
+      width,
+      hours,
+    )
+    one_runs_down(
+      wall,
+      top_column,
+      Brick { row: brick.row - 1, column: brick.column + 1 },
+      width,
+      hours,
+    )
+    prove wall.is_right_at(brick, hours)
+  }
+}

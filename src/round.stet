@@ -1,0 +1,174 @@
+// One round of the duel: whose turn it is, the cards in hand, and who has captured what.
+import ./board { Board, Fact, decided_bricks_stay }
+import ./dial { Dial, Value }
+import ./wall { Brick, Width, bricks }
+
+pub type Player = red | blue
+
+pub fn Player.other(self) -> Player {
+  if self == :red { :blue } else { :red }
+}
+
+// `turn` is the position, among the cards played, of the one that forced the brick.
+pub data Capture { brick: Brick, value: Value, player: Player, turn: Size }
+
+pub type Refusal = no_such_brick | already_captured | card_not_held
+
+pub type Round {
+  pub readonly board: Board,
+  pub readonly opener: Player,
+  pub readonly captures: List<Capture>,
+  red_hand: List<Value>,
+  blue_hand: List<Value>,
+}
+  // A brick has been captured, once, if it's decided, and otherwise not at all.
+  claim every brick: Brick {
+    @captures.count(capture => capture.brick == brick)
+      == if is_decided(@board, brick) { 1 } else { 0 }
+  }
+  claim every capture in @captures {
+    capture.brick.is_in(@board.width) and @board.value(capture.brick) == capture.value
+  }
+  claim every card in @red_hand { card < @board.dial.hours }
+  claim every card in @blue_hand { card < @board.dial.hours }
+
+spec fn is_decided(board: Board, brick: Brick) -> Bool {
+  brick.is_in(board.width) and board.value(brick) is not none
+}
+
+// Both players start with these cards.
+pub fn Round.new(width: Width, dial: Dial, cards: [Value], opener: Player) -> Round {
+  require cards.all(card => card < dial.hours)
+  claim result.captures.is_empty() and result.mover() == opener
+  claim result.hand(:red) == cards and result.hand(:blue) == cards
+
+  Round { board: Board(width, dial), opener, captures: [], red_hand: cards, blue_hand: cards }
+}
+
+pub fn Round.hand(self, player: Player) -> [Value] {
+  if player == :red { @red_hand } else { @blue_hand }
+}
+
+pub fn Round.mover(self) -> Player {
+  if @board.played.size % 2 == 0 { @opener } else { @opener.other() }
+}
+
+pub fn Round.is_over(self) -> Bool { @board.is_finished() }
+
+pub fn Round.capture_of(self, brick: Brick) -> Capture? {
+  @captures.first_where(capture => capture.brick == brick)
+}
+
+pub fn Round.score(self, player: Player) -> Int {
+  claim result
+    == @captures.filter(capture => capture.player == player).sum(capture => capture.value)
+
+  @captures.sum(capture => if capture.player == player { capture.value } else { 0 })
+}
+
+pub fn Round.refusal(self, card: Fact) -> Refusal? {
+  // Any card in hand may go on any brick that isn't forced.
+  claim (result is none)
+    == (card.brick.is_in(@board.width)
+      and @hand(@mover()).has(card.value)
+      and not any value: Value { @board.forces(card.brick, value) })
+
+  if not card.brick.is_in(@board.width) { return :no_such_brick }
+  if @board.value(card.brick) is not none { return :already_captured }
+  if not @hand(@mover()).has(card.value) { return :card_not_held }
+  none
+}
+
+// Plays one of the mover's cards, and captures every brick that it forces.
+pub fn Round.play(edit self, card: Fact) {
+  claim fails == ((old self).refusal(card) is not none)
+  claim if fails { identical(self, old self) }
+
+  // Earlier captures stand, and the new ones all go to the player who moved.
+  claim (old @captures).is_prefix_of(@captures)
+  claim every capture in @captures[(old @captures).size..] { capture.player == (old self).mover() }
+
+  // The card goes from that player's hand to the board, and the turn passes.
+  claim if succeeds {
+    @board.played == (old @board).played + [card]
+      and @mover() == (old self).mover().other()
+      and @board.width == (old @board).width
+      and @board.dial == (old @board).dial
+      and is_permutation(
+        (old self).hand((old self).mover()),
+        @hand((old self).mover()) + [card.value],
+      )
+      and @hand(@mover()) == (old self).hand(@mover())
+  }
+
+  if @refusal(card) is some(reason) { fail reason }
+  player = @mover()
+  after = @board.with_card(card)
+  proof decided_bricks_stay(@board, after, card)
+  @captures += new_captures(@board, after, player)
+  @board = after
+  edit hand = if player == :red { @red_hand } else { @blue_hand }
+  _ = hand.remove(hand.find(card.value) else panic("the card is in the hand"))
+}
+
+// Lists the bricks that are decided after a move and weren't before it, in reading order.
+fn new_captures(before: Board, after: Board, player: Player) -> List<Capture> {
+  require before.width == after.width
+  claim every brick: Brick {
+    result.count(capture => capture.brick == brick)
+      == if is_decided(after, brick) and not is_decided(before, brick) { 1 } else { 0 }
+  }
+
+  claim every capture in result {
+    capture.brick.is_in(after.width)
+      and after.value(capture.brick) == capture.value
+      and capture.player == player
+  }
+
+  var found = List<Capture>()
+  all = bricks(after.width)
+  for at, brick in all {
+    invariant every other: Brick {
+      found.count(capture => capture.brick == other)
+        == if is_decided(after, other) and not is_decided(before, other) {
+          all[..at].count_of(other)
+        } else {
+          0
+        }
+    }
+
+    invariant every capture in found {
+      capture.brick.is_in(after.width)
+        and after.value(capture.brick) == capture.value
+        and capture.player == player
+    }
+
+    if before.value(brick) is none and after.value(brick) is some(value) {
+      found.push(Capture { brick, value, player, turn: before.played.size })
+    }
+  }
+
+  found
+}
+
+// A brick is captured, at some value, exactly when all completions give it that value.
+pub proof fn captured_exactly_when_forced(round: Round, brick: Brick, value: Value) {
+  require brick.is_in(round.board.width)
+  claim (round.capture_of(brick)?.value == value) == round.board.forces(brick, value)
+}
+
+// When the round is over, every brick is captured, and each is the sum of the two above it.
+pub proof fn finished_triangle_adds_up(round: Round, brick: Brick) {
+  require round.is_over(), brick.is_in(round.board.width)
+  claim round.capture_of(brick) is not none
+  claim if brick.row > 0 {
+    round.capture_of(Brick { row: brick.row - 1, column: brick.column }) is some(left)
+      and round.capture_of(Brick { row: brick.row - 1, column: brick.column + 1 }) is some(right)
+      and round.capture_of(brick)?.value == (left.value + right.value) % round.board.dial.hours
+  }
+}
+
+// No points are lost or made up: the two scores add up to the values of the captured bricks.
+pub proof fn scores_share_the_captures(round: Round) {
+  claim round.score(:red) + round.score(:blue) == round.captures.sum(capture => capture.value)
+}
