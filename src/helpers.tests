@@ -5,8 +5,7 @@ import ./wall { Brick, Width }
 
 pub fn dial_of(hours: Hours) -> Dial { Dial.of(hours) else panic("{hours} isn't prime") }
 
-// Reads a name such as "b3", which is the third brick in the second row.
-pub fn named(name: Str) -> Brick { Brick { row: name[0] - 'a', column: name[1] - '1' } }
+pub fn named(name: Str) -> Brick { Brick.from_name(name) else panic("no brick is named {name}") }
 
 pub fn fact(name: Str, value: Value) -> Fact { Fact { brick: named(name), value } }
 

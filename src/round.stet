@@ -3,7 +3,10 @@ import ./board { Board, Fact, decided_bricks_stay }
 import ./dial { Dial, Value }
 import ./wall { Brick, Width, bricks }
 
-pub type Player = red | blue
+pub table Player | title: Str {
+  red            | "Red"
+  blue           | "Blue"
+}
 
 pub fn Player.other(self) -> Player {
   if self == :red { :blue } else { :red }

@@ -14,6 +14,16 @@ pub data Brick { row: Index, column: Index } where row + column < max_width
 
 pub fn Brick.is_in(self, width: Width) -> Bool { @row + @column < width }
 
+// A letter for the row and a digit for the place in it, so that a1 is at the top left.
+pub fn Brick.name(self) -> Text { "{Char('a' + u8(@row))}{@column + 1}" }
+
+pub fn Brick.from_name(name: Str) -> Brick? {
+  [letter, digit] = name.bytes else return none
+  row = try Index.of(Int(letter) - 'a')
+  column = try Index.of(Int(digit) - '1')
+  if row + column < max_width { Brick { row, column } } else { none }
+}
+
 spec fn Brick.is_before(self, row: Int, column: Int) -> Bool {
   @row < row or (@row == row and @column < column)
 }

@@ -13,3 +13,7 @@ test "walls are added brick by brick" {
   sum = Wall.from_one(0, 3, 5).plus(4, Wall.from_one(1, 3, 5), 3, 5)
   expect sum.values(3) == [1, 4, 0, 0, 4, 4]
 }
+
+expect Brick { row: 1, column: 2 }.name() == "b3"
+expect bricks(9).all(brick => Brick.from_name(brick.name()) == brick)
+expect ["", "a", "a0", "a10", "i2", "j1", "1a", "é"].all(name => Brick.from_name(name) is none)

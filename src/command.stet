@@ -1,0 +1,25 @@
+// What a player can type.
+import ./board { Fact }
+import ./dial { Value }
+import ./wall { Brick }
+
+pub type Command = play(Fact) | hint | board | next | help | quit
+
+// Case and extra spaces don't matter, and a move may be written "b2 5" or "b2=5".
+pub fn parse(line: Str) -> Command? {
+  plain = line.lower_ascii().replace("=", " ")
+  match plain.words().list() {
+    ["hint"] => :hint
+    ["board"] => :board
+    ["next"] | [] => :next
+    ["help"] | ["?"] => :help
+    ["quit"] | ["q"] | ["exit"] => :quit
+    [name, number] => {
+      :play(Fact {
+        brick: try Brick.from_name(name),
+        value: try Value.of(try number.parse_digits(10)),
+      })
+    }
+    else => none
+  }
+}

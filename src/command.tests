@@ -1,0 +1,13 @@
+import ./helpers { fact }
+
+expect parse(each("b2 5", "  B2   5 ", "b2=5", "b2 = 05", "b2\t5")) == :play(fact("b2", 5))
+expect parse(each("quit", "Q", "exit")) == :quit
+expect parse(each("", "  ", "next")) == :next
+
+test "anything else isn't a command" {
+  line =
+    each("b2", "5 b2", "b2 5 5", "b2 -1", "b2 99", "b2 99999999999999999999", "z1 1", "hint me")
+  expect parse(line) is none
+}
+
+test "no line makes the parser panic" (line: Text) { _ = parse(line) }

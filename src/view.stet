@@ -1,0 +1,72 @@
+// How the game looks. Each function returns whole lines, with no newline after the last.
+import ./dial { Value }
+import ./duel { Duel }
+import ./round { Player, Round }
+import ./wall { Brick, Width }
+
+// Draws the triangle, with each brick centered below the two that it's the sum of.
+pub fn triangle(width: Width, label: fn(Brick) -> Text) -> Text {
+  var lines = List<Text>()
+  for row in 0..width {
+    var line = " ".repeat(2 + 3 * row)
+    for column in 0..width - row {
+      line.add(label(Brick { row, column }).pad_start(3).pad_end(6))
+    }
+
+    lines.push(line.trim_end())
+  }
+
+  lines.join("\n")
+}
+
+// The brackets around a value say who captured it.
+fn marked(player: Player, text: Str) -> Text {
+  match player {
+    :red => "[{text}]"
+    :blue => "({text})"
+  }
+}
+
+// An undecided brick shows its name.
+fn brick_label(round: Round, brick: Brick) -> Text {
+  capture = round.capture_of(brick) else return brick.name()
+  marked(capture.player, "{capture.value}")
+}
+
+pub fn cards(hand: [Value]) -> Text { hand.map(card => "{card}").join(" ") }
+
+fn standing(duel: Duel, player: Player) -> Text {
+  name = marked(player, player.title).pad_end(6)
+  points = duel.total(player).with_noun("point", "points").pad_end(11)
+  "  {name}  {points}  cards: {cards(duel.round.hand(player))}"
+}
+
+// The triangle, and each player's points so far and cards.
+pub fn position(duel: Duel) -> Text {
+  drawing = triangle(duel.round.board.width, brick => brick_label(duel.round, brick))
+  "\n{drawing}\n\n{standing(duel, :red)}\n{standing(duel, :blue)}\n"
+}
+
+pub fn round_heading(duel: Duel) -> Text {
+  opener = duel.round.opener
+  width = duel.round.board.width
+  closer = if width % 2 == 1 { opener } else { opener.other() }
+  number = if duel.first_round is none { 1 } else { 2 }
+  "Round {number} of 2 takes {width} cards. {opener.title} plays the first, and {closer.title} the last."
+}
+
+// Says what the latest card captured.
+pub fn last_move(round: Round) -> Text {
+  card = round.board.played.last() else panic("a card has been played")
+  taken = round.captures.filter(capture => capture.turn == round.board.played.size - 1)
+  points = taken.sum(capture => capture.value).with_noun("point", "points")
+  headline = "{round.mover().other().title} plays {card.value} on {card.brick.name()} for {points}."
+  others = taken.filter(capture => capture.brick != card.brick)
+  if others.is_empty() { return headline }
+  "{headline}\n  It forces {others.map(capture => "{capture.brick.name()}={capture.value}").join(" ")}"
+}
+
+pub fn outcome(duel: Duel) -> Text {
+  winner = duel.leader() else return "The duel is a draw, at {duel.total(:red)} each."
+  "{winner.title} wins the duel, {duel.total(winner)} to {duel.total(winner.other())}."
+}
