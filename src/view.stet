@@ -1,8 +1,26 @@
 // How the game looks. Each function returns whole lines, with no newline after the last.
-import ./dial { Value }
+import ./dial { Hours, Value }
 import ./duel { Duel }
 import ./round { Player, Round }
 import ./wall { Brick, Width }
+
+pub fn help(hours: Hours) -> Text {
+  top = hours - 1
+  """
+    BRICKS THAT MUST FOLLOW
+
+    Each brick is the sum of the two above it, on a clock that runs from 0 to {top},
+    so {top} + 1 = 0. Take turns to play a card on an undecided brick. You capture it,
+    and every other brick that can now be worked out, and score their values.
+    The higher total after two rounds wins.
+
+      a2 1     play your 1 on brick a2
+      hint     suggest a move
+      board    draw the triangle again
+      help     show this
+      quit     leave
+    """
+}
 
 // Draws the triangle, with each brick centered below the two that it's the sum of.
 pub fn triangle(width: Width, label: fn(Brick) -> Text) -> Text {
@@ -50,9 +68,9 @@ pub fn position(duel: Duel) -> Text {
 pub fn round_heading(duel: Duel) -> Text {
   opener = duel.round.opener
   width = duel.round.board.width
-  closer = if width % 2 == 1 { opener } else { opener.other() }
+  closer = if width % 2 == 1 { "also" } else { opener.other().title }
   number = if duel.first_round is none { 1 } else { 2 }
-  "Round {number} of 2 takes {width} cards. {opener.title} plays the first, and {closer.title} the last."
+  "Round {number} of 2 takes {width} cards. {opener.title} plays the first, and {closer} the last."
 }
 
 // Says what the latest card captured.

@@ -1,0 +1,36 @@
+// These tests run the real main on a simulated machine.
+import server/scenarios { CommandResult, run_command }
+
+fn with_game(scene: fn()) { scenarios.run(main, autostart: false, scene) }
+
+test "a setting that can't be played is refused" with scenarios {
+  with_game(() => {
+    expect run_command("--hours 9") == CommandResult {
+      exit_code: 2,
+      stderr: "bricks: --hours has to be a prime, such as 5, 7 or 11 (see --help)\n",
+    }
+
+    for arguments in ["--hours 1", "--hours 101", "--width 1", "--width 10", "--blue clever"] {
+      expect run_command(arguments).exit_code == 2
+    }
+  })
+}
+
+test "the game ends at quit, or when the input does" with scenarios {
+  with_game(() => {
+    quit = run_command("", input: "quit\nhint\n")
+    expect quit.exit_code == 0 and quit.stdout.ends_with("Red to play.\nGoodbye.\n")
+
+    ended = run_command("", input: "")
+    expect ended.exit_code == 0 and ended.stdout.ends_with("Red to play.\n")
+  })
+}
+
+test "a seed repeats a duel" with scenarios {
+  with_game(() => {
+    first = run_command("--red easy --blue easy --seed 5", input: "next\n")
+    expect first.stdout.contains(" the duel")
+    expect run_command("--red easy --blue easy --seed 5", input: "next\n") == first
+    expect run_command("--red easy --blue easy --seed 6", input: "next\n") != first
+  })
+}

@@ -1,0 +1,102 @@
+// A duel as a conversation: each line that's typed gets some lines in reply.
+import random
+import ./board { Fact }
+import ./command
+import ./computer { Level }
+import ./dial { Dial }
+import ./duel { Duel }
+import ./round { Refusal }
+import ./view
+import ./wall { Width }
+
+// Who plays a side.
+pub table Seat | level: Level? {
+  human        | none
+  easy         | :easy
+  normal       | :normal
+  hard         | :hard
+}
+
+pub type Session {
+  duel: Duel,
+  red: Seat,
+  blue: Seat,
+  rng: random.Rng,
+  pub readonly has_quit: Bool = false,
+}
+
+pub fn Session.new(width: Width, dial: Dial, red: Seat, blue: Seat, seed: u64) -> Session {
+  var rng = random.new(seed)
+  duel = Duel(width, dial, edit rng)
+  Session { duel, red, blue, rng }
+}
+
+pub fn Session.opening(self) -> Text {
+  "{view.help(@duel.round.board.dial.hours)}\n\n{@round_opening()}"
+}
+
+fn Session.round_opening(self) -> Text { "{view.round_heading(@duel)}\n{view.position(@duel)}" }
+
+// Makes a move if it's the computer's turn, and returns none if it isn't.
+pub fn Session.computer_turn(edit self) -> Text? {
+  if @duel.round.is_over() { return none }
+  seat = if @duel.round.mover() == :red { @red } else { @blue }
+  card = computer.choose(@duel.round, try seat.level, edit @rng)
+  @play(card) catch _ { panic("the computer only chooses legal moves") }
+}
+
+pub fn Session.prompt(self) -> Text {
+  if @duel.is_over() { return "Type quit to leave." }
+  if @duel.is_between_rounds() { return "Type next for round 2." }
+  "{@duel.round.mover().title} to play."
+}
+
+// Call this only when `computer_turn` has returned none, so that it's a person's turn.
+pub fn Session.answer(edit self, line: Str) -> Text {
+  typed = command.parse(line)
+    else return "Type a brick and one of your cards, as in `a1 3`, or type help."
+
+  match typed {
+    :play(_) | :hint if @duel.round.is_over() => "Every brick has been captured."
+    :play(card) => @play(card) catch reason { @refusal_text(reason, card) }
+    :hint => @hint()
+    :board => view.position(@duel)
+    :next => @next_round()
+    :help => view.help(@duel.round.board.dial.hours)
+    :quit => {
+      @has_quit = true
+      "Goodbye."
+    }
+  }
+}
+
+fn Session.play(edit self, card: Fact) -> Text {
+  @duel.play(card)
+  report = "{view.last_move(@duel.round)}\n{view.position(@duel)}"
+  if @duel.is_over() { "{report}\n{view.outcome(@duel)}" } else { report }
+}
+
+fn Session.refusal_text(self, reason: Refusal, card: Fact) -> Text {
+  round = @duel.round
+  match reason {
+    :no_such_brick => "This triangle has no brick {card.brick.name()}."
+    :already_captured =>
+      "{card.brick.name()} is already captured. Choose a brick that shows its name."
+    :card_not_held =>
+      "You have no {card.value}. Your cards are {view.cards(round.hand(round.mover()))}."
+  }
+}
+
+// A hint has its own generator, so asking for one doesn't change how the computer plays.
+fn Session.hint(self) -> Text {
+  var rng = random.new(0)
+  card = computer.choose(@duel.round, :normal, edit rng)
+  "Try {card.brick.name()} {card.value}."
+}
+
+fn Session.next_round(edit self) -> Text {
+  if @duel.is_over() { return view.outcome(@duel) }
+  if not @duel.is_between_rounds() { return "This round isn't over yet." }
+  @duel.start_second_round()
+  @round_opening()
+}

@@ -1,0 +1,25 @@
+#!/bin/sh
+# Runs the built program, $PROGRAM, through pipes, as a player would.
+set -eu
+
+# A player who answers each prompt as it comes, and always takes the hint.
+mkfifo moves
+"$PROGRAM" --seed 1 < moves | tee transcript | while IFS= read -r line; do
+  case $line in
+    'Red to play.') [ -n "${move:-}" ] && echo "$move" || echo hint; move= ;;
+    'Try '*) move=${line#Try }; move=${move%.} ;;
+    *'next for round 2.') echo next ;;
+    *'quit to leave.') echo quit ;;
+  esac
+done > moves
+[ "$(grep -c '^Red plays' transcript)" = 6 ]
+[ "$(grep -c '^Blue plays' transcript)" = 6 ]
+grep -Eq 'wins the duel|is a draw' transcript
+
+# The largest triangle, on the largest clock.
+echo next | "$PROGRAM" --width 9 --hours 97 --red normal --blue easy --seed 1 > largest
+grep -Eq 'wins the duel|is a draw' largest
+
+# Bytes that aren't text, and a very long line.
+{ printf '\377\376\n'; head -c 10000000 /dev/zero | tr '\0' a; printf '\nquit\n'; } | "$PROGRAM" > odd
+[ "$(grep -c '^Type a brick' odd)" = 2 ]
