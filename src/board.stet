@@ -13,6 +13,9 @@ import ./wall { Brick, Wall, Width, on_the_clock, one_runs_down, top_row_fixes, 
 // A value on a brick.
 pub data Fact { brick: Brick, value: Value }
 
+// A multiple of a brick whose value is known.
+pub data Term { times: Int, known: Fact }
+
 // Raising `brick` by 1, while the other levers' bricks stay put, raises the whole wall by `effect`.
 data Lever { brick: Brick, effect: Wall }
 
@@ -95,6 +98,27 @@ pub fn Board.value(self, brick: Brick) -> Value? {
 
   proof value_is_exact(self, brick)
   if @find_lever(brick) is none { @example.at(brick) } else { none }
+}
+
+// Writes a decided brick as a sum of multiples of the played bricks, some of them 0.
+pub fn Board.formula(self, brick: Brick) -> List<Term> {
+  require brick.is_in(@width), @value(brick) is not none
+  claim result.size == @played.size and every at, term in result { term.known == @played[at] }
+
+  // The formula follows from the sums alone, so it would hold whatever the cards had been.
+  claim every wall: Wall {
+    if wall.adds_up(@width, @dial.hours) {
+      wall.at(brick) == result.sum(term => term.times * wall.at(term.known.brick)) % @dial.hours
+    }
+  } by {
+    levers_give_every_brick(@levers, wall, brick, @width, @dial.hours)
+    terms_give_total_effect(@levers, result, wall, brick)
+  }
+
+  List.filled_by(@played.size, at => Term {
+    times: @levers[at].effect.at(brick),
+    known: @played[at],
+  })
 }
 
 // Every brick is decided once a card has been played for each row.

@@ -15,6 +15,8 @@ pub fn Player.other(self) -> Player {
 // `turn` is the position, among the cards played, of the one that forced the brick.
 pub data Capture { brick: Brick, value: Value, player: Player, turn: Size }
 
+pub fn Capture.fact(self) -> Fact { Fact { brick: @brick, value: @value } }
+
 pub type Refusal = no_such_brick | already_captured | card_not_held
 
 pub type Round {

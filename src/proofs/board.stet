@@ -256,3 +256,21 @@ proof fn value_is_exact(board: Board, brick: Brick) {
     }
   }
 }
+
+// Levers that don't move a brick can be left out of its formula.
+proof fn terms_give_total_effect(levers: [Lever], terms: [Term], wall: Wall, brick: Brick) {
+  require terms.size <= levers.size
+  require every at, term in terms {
+    term.times == levers[at].effect.at(brick) and term.known.brick == levers[at].brick
+  }
+
+  require every at in terms.size..levers.size { levers[at].effect.at(brick) == 0 }
+  decreases levers.size
+  claim total_effect(levers, wall, brick)
+    == terms.sum(term => term.times * wall.at(term.known.brick))
+
+  if levers.size > 0 {
+    rest = levers.size - 1
+    terms_give_total_effect(levers[..rest], terms[..min(rest, terms.size)], wall, brick)
+  }
+}
