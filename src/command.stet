@@ -3,12 +3,13 @@ import ./board { Fact }
 import ./dial { Value }
 import ./wall { Brick }
 
-pub type Command = play(Fact) | hint | board | next | help | quit
+pub type Command = play(Fact) | why(Brick) | hint | board | next | help | quit
 
 // Case and extra spaces don't matter, and a move may be written "b2 5" or "b2=5".
 pub fn parse(line: Str) -> Command? {
   plain = line.lower_ascii().replace("=", " ")
   match plain.words().list() {
+    ["why", name] => :why(try Brick.from_name(name))
     ["hint"] => :hint
     ["board"] => :board
     ["next"] | [] => :next

@@ -1,6 +1,7 @@
 // What several modules' tests share.
 import ./board { Board, Fact }
 import ./dial { Dial, Hours, Value }
+import ./round { Round }
 import ./wall { Brick, Width }
 
 pub fn dial_of(hours: Hours) -> Dial { Dial.of(hours) else panic("{hours} isn't prime") }
@@ -44,4 +45,11 @@ pub fn all_triangles(width: Int, hours: Int) -> List<Rows> {
 pub fn common_value(triangles: [Rows], brick: Brick) -> Int? {
   value = triangles[0][brick.row][brick.column]
   if triangles.all(rows => rows[brick.row][brick.column] == value) { value } else { none }
+}
+
+// Red and Blue play these cards in turn.
+pub fn round_with(width: Width, hours: Hours, cards: [Fact]) -> Round {
+  var round = Round(width, dial_of(hours), cards.map(card => card.value), :red)
+  for card in cards { round.play(card) }
+  round
 }

@@ -1,12 +1,6 @@
 import ./dial { Value }
-import ./helpers { Small, all_triangles, dial_of, fact, named }
+import ./helpers { Small, all_triangles, dial_of, fact, named, round_with }
 import ./wall { bricks }
-
-fn round_with(width: Width, hours: Int, cards: [Fact]) -> Round {
-  var round = Round(width, dial_of(hours), cards.map(card => card.value), :red)
-  for card in cards { round.play(card) }
-  round
-}
 
 // Names the bricks on the way to this one, with a ! after each distant step.
 fn route(round: Round, name: Str) -> Text {

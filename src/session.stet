@@ -5,9 +5,10 @@ import ./command
 import ./computer { Level }
 import ./dial { Dial }
 import ./duel { Duel }
+import ./explain
 import ./round { Refusal }
 import ./view
-import ./wall { Width }
+import ./wall { Brick, Width }
 
 // Who plays a side.
 pub table Seat | level: Level? {
@@ -46,19 +47,21 @@ pub fn Session.computer_turn(edit self) -> Text? {
 }
 
 pub fn Session.prompt(self) -> Text {
-  if @duel.is_over() { return "Type quit to leave." }
-  if @duel.is_between_rounds() { return "Type next for round 2." }
+  if @duel.is_over() { return "Ask why about any brick, or type quit to leave." }
+  if @duel.is_between_rounds() { return "Ask why about any brick, or type next for round 2." }
   "{@duel.round.mover().title} to play."
 }
 
 // Call this only when `computer_turn` has returned none, so that it's a person's turn.
 pub fn Session.answer(edit self, line: Str) -> Text {
   typed = command.parse(line)
-    else return "Type a brick and one of your cards, as in `a1 3`, or type help."
+    else return "Type a move such as `a1 3`, a question such as `why a1`, or help."
 
   match typed {
     :play(_) | :hint if @duel.round.is_over() => "Every brick has been captured."
     :play(card) => @play(card) catch reason { @refusal_text(reason, card) }
+    :why(brick) if not brick.is_in(@duel.round.board.width) => no_such_brick(brick)
+    :why(brick) => explain.why(@duel.round, brick)
     :hint => @hint()
     :board => view.position(@duel)
     :next => @next_round()
@@ -72,20 +75,25 @@ pub fn Session.answer(edit self, line: Str) -> Text {
 
 fn Session.play(edit self, card: Fact) -> Text {
   @duel.play(card)
-  report = "{view.last_move(@duel.round)}\n{view.position(@duel)}"
-  if @duel.is_over() { "{report}\n{view.outcome(@duel)}" } else { report }
+  var report: List<Text> = [view.last_move(@duel.round)]
+  if explain.distant_notice(@duel.round) is some(notice) { report.push(notice) }
+  report.push(view.position(@duel))
+  if @duel.is_over() { report.push(view.outcome(@duel)) }
+  report.join("\n")
 }
 
 fn Session.refusal_text(self, reason: Refusal, card: Fact) -> Text {
   round = @duel.round
   match reason {
-    :no_such_brick => "This triangle has no brick {card.brick.name()}."
+    :no_such_brick => no_such_brick(card.brick)
     :already_captured =>
       "{card.brick.name()} is already captured. Choose a brick that shows its name."
     :card_not_held =>
       "You have no {card.value}. Your cards are {view.cards(round.hand(round.mover()))}."
   }
 }
+
+fn no_such_brick(brick: Brick) -> Text { "This triangle has no brick {brick.name()}." }
 
 // A hint has its own generator, so asking for one doesn't change how the computer plays.
 fn Session.hint(self) -> Text {

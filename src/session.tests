@@ -13,8 +13,9 @@ table Mistake | line: Str | reply: Str {
   taken       | "a1 0"    | "a1 is already captured. Choose a brick that shows its name."
   spent       | "a2 1"    | "You have no 1. Your cards are 0 2."
   too_high    | "a2 3"    | "You have no 3. Your cards are 0 2."
+  unknown     | "why d1"  | "This triangle has no brick d1."
   early       | "next"    | "This round isn't over yet."
-  nonsense    | "a2 x"    | "Type a brick and one of your cards, as in `a1 3`, or type help."
+  nonsense    | "a2 x"    | "Type a move such as `a1 3`, a question such as `why a1`, or help."
 }
 
 test "a mistake is explained, and costs nothing" {
@@ -55,12 +56,13 @@ test "a hint can be played as it's written" {
   expect session.answer(hint.trim_prefix("Try ").trim_suffix(".")).starts_with("Blue plays")
 }
 
-type Typed = move(u8, u8) | word(u8) | anything(Text)
+type Typed = move(u8, u8) | why(u8) | word(u8) | anything(Text)
 
 fn Typed.line(self) -> Text {
   words = ["hint", "board", "next", "help"]
   match self {
     :move(place, number) => "{bricks(4)[place % 10].name()} {number % 4}"
+    :why(place) => "why {bricks(4)[place % 10].name()}"
     :word(at) => words[Int(at) % words.size]
     :anything(text) => text
   }

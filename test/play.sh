@@ -22,4 +22,4 @@ grep -Eq 'wins the duel|is a draw' largest
 
 # Bytes that aren't text, and a very long line.
 { printf '\377\376\n'; head -c 10000000 /dev/zero | tr '\0' a; printf '\nquit\n'; } | "$PROGRAM" > odd
-[ "$(grep -c '^Type a brick' odd)" = 2 ]
+[ "$(grep -c '^Type a move' odd)" = 2 ]
