@@ -100,6 +100,16 @@ pub fn Board.value(self, brick: Brick) -> Value? {
   if @find_lever(brick) is none { @example.at(brick) } else { none }
 }
 
+// Returns a completion that differs from `example` on an undecided brick.
+pub fn Board.other_example(self, brick: Brick) -> Wall {
+  require brick.is_in(@width), @value(brick) is none
+  claim @is_completion(result) and result.at(brick) != @example.at(brick)
+
+  free = @find_lever(brick) else panic("an undecided brick has a free lever")
+  proof free_lever_gives_a_completion(self, free, brick)
+  @example.plus(1, @levers[free].effect, @width, @dial.hours)
+}
+
 // Writes a decided brick as a sum of multiples of the played bricks, some of them 0.
 pub fn Board.formula(self, brick: Brick) -> List<Term> {
   require brick.is_in(@width), @value(brick) is not none

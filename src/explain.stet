@@ -3,12 +3,13 @@ import unicode
 import ./board { Board, Term }
 import ./reasons { Step }
 import ./round { Capture, Round }
+import ./view
 import ./wall { Brick, Wall }
 
 pub fn why(round: Round, brick: Brick) -> Text {
   require brick.is_in(round.board.width)
 
-  capture = round.capture_of(brick) else return "{brick.name()} is undecided."
+  capture = round.capture_of(brick) else return why_undecided(round.board, brick)
   why_captured(round, capture)
 }
 
@@ -17,6 +18,16 @@ pub fn distant_notice(round: Round) -> Text? {
   steps = reasons.steps(round, round.board.played.size - 1)
   name = (try steps.first_where(step => step.is_distant)).found.brick.name()
   "  No single sum gives {name}. Type `why {name}` to see how it follows."
+}
+
+fn why_undecided(board: Board, brick: Brick) -> Text {
+  drawings = [board.example, board.other_example(brick)].map(wall => {
+    view.triangle(board.width, other => {
+      if other == brick { "<{wall.at(other)}>" } else { "{wall.at(other)} " }
+    })
+  })
+
+  "{brick.name()} is undecided, since the triangle could still end either way:\n\n{drawings.join("\n\n")}\n"
 }
 
 fn why_captured(round: Round, capture: Capture) -> Text {

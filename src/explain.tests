@@ -34,3 +34,16 @@ test "an explanation doesn't change when more cards are played" {
   expect why(early, named("d1")).ends_with("\n  d1 = a1 + a4 = 1 + 1 = 2")
   expect why(late, named("d1")) == why(early, named("d1"))
 }
+
+test "an undecided brick is shown with two completions that differ on it" {
+  expect why(round_with(2, 7, [fact("a1", 6)]), named("b1")) == """
+    b1 is undecided, since the triangle could still end either way:
+
+       6     0
+         <6>
+
+       6     1
+         <0>
+
+    """
+}

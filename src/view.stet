@@ -15,7 +15,7 @@ pub fn help(hours: Hours) -> Text {
     The higher total after two rounds wins.
 
       a2 1     play your 1 on brick a2
-      why a2   explain how a2 was captured
+      why a2   explain how a2 was captured, or why it hasn't been
       hint     suggest a move
       board    draw the triangle again
       help     show this

@@ -213,6 +213,29 @@ proof fn levers_give_every_brick(
   prove are_alike(again, wall, width)
 }
 
+proof fn free_lever_gives_a_completion(board: Board, free: Int, brick: Brick) {
+  require board.played.size <= free < board.width, brick.is_in(board.width)
+  require board.levers[free].effect.at(brick) != 0
+  claim board.is_completion(
+    board.example.plus(1, board.levers[free].effect, board.width, board.dial.hours)
+  )
+  claim board.example.plus(1, board.levers[free].effect, board.width, board.dial.hours).at(brick)
+    != board.example.at(brick)
+
+  levers = board.levers
+  width = board.width
+  hours = board.dial.hours
+  other = board.example.plus(1, levers[free].effect, width, hours)
+  prove every at, card in board.played { other.at(card.brick) == card.value } by {
+    prove levers[free].effect.at(levers[at].brick) == 0
+    on_the_clock(board.example, card.brick, width, hours)
+  }
+
+  on_the_clock(board.example, brick, width, hours)
+  on_the_clock(levers[free].effect, brick, width, hours)
+  prove board.is_completion(other) and other.at(brick) != board.example.at(brick)
+}
+
 // If a free lever moves the brick, pulling it gives a second completion that differs there. If none
 // does, the brick depends only on the cards.
 proof fn value_is_exact(board: Board, brick: Brick) {
@@ -227,15 +250,7 @@ proof fn value_is_exact(board: Board, brick: Brick) {
   hours = board.dial.hours
   prove board.is_completion(board.example)
   if board.find_lever(brick) is some(free) {
-    other = board.example.plus(1, levers[free].effect, width, hours)
-    prove every at, card in board.played { other.at(card.brick) == card.value } by {
-      prove levers[free].effect.at(levers[at].brick) == 0
-      on_the_clock(board.example, card.brick, width, hours)
-    }
-
-    on_the_clock(board.example, brick, width, hours)
-    on_the_clock(levers[free].effect, brick, width, hours)
-    prove board.is_completion(other) and other.at(brick) != board.example.at(brick)
+    free_lever_gives_a_completion(board, free, brick)
   } else {
     prove every wall: Wall {
       if board.is_completion(wall) { wall.at(brick) == board.example.at(brick) }
