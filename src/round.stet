@@ -86,6 +86,7 @@ pub fn Round.refusal(self, card: Fact) -> Refusal? {
 
 // Plays one of the mover's cards, and captures every brick that it forces.
 pub fn Round.play(edit self, card: Fact) {
+  claim never panics
   claim fails == ((old self).refusal(card) is not none)
   claim if fails { identical(self, old self) }
 
