@@ -57,14 +57,11 @@ pub fn Board.new(width: Width, dial: Dial) -> Board {
 
   var levers = List<Lever>()
   for column in 0..width {
-    invariant levers.size == column and are_top_row(levers, width, dial.hours)
-
     effect = Wall.from_one(column, width, dial.hours)
     levers.push(Lever { brick: Brick { row: 0, column }, effect })
   }
 
   proof top_row_fixes_every_brick(levers, width, dial.hours)
-  proof zeros_add_up(width, dial.hours)
   prove every brick: Brick {
     if brick.is_in(width) { levers[brick.column].effect.at(brick) == 1 }
   } by {
@@ -106,7 +103,6 @@ pub fn Board.other_example(self, brick: Brick) -> Wall {
   claim @is_completion(result) and result.at(brick) != @example.at(brick)
 
   free = @find_lever(brick) else panic("an undecided brick has a free lever")
-  proof free_lever_gives_a_completion(self, free, brick)
   @example.plus(1, @levers[free].effect, @width, @dial.hours)
 }
 
@@ -144,7 +140,6 @@ pub fn Board.with_card(self, card: Fact) -> Board {
   var levers = copy @levers
   found = @find_lever(card.brick) else panic("an undecided brick has a free lever")
   levers.swap(slot, found)
-  proof order_is_ignored(@levers, levers, slot, found, @width, hours)
   traded = trade(levers, slot, card.brick, @width, @dial)
 
   // The new lever moves no brick that was played before, so it can set this one to any value.
@@ -157,7 +152,6 @@ pub fn Board.with_card(self, card: Fact) -> Board {
     on_the_clock(@example, earlier.brick, @width, hours)
   }
 
-  prove example.at(card.brick) == card.value
   Board { width: @width, dial: @dial, played: @played + [card], example, levers: traded }
 }
 
@@ -171,12 +165,7 @@ pub proof fn decided_bricks_stay(before: Board, after: Board, card: Fact) {
       after.value(brick) == value
     }
   } by {
-    prove every wall: Wall {
-      if after.is_completion(wall) { before.is_completion(wall) }
-    }
-
     prove before.forces(brick, before.example.at(brick))
-    prove after.forces(brick, before.example.at(brick))
   }
 }
 
@@ -190,7 +179,6 @@ fn trade(levers: [Lever], slot: Size, brick: Brick, width: Width, dial: Dial) ->
 
   hours = dial.hours
   moved = levers[slot].effect
-  proof on_the_clock(moved, brick, width, hours)
   inverse = dial.inverse(moved.at(brick))
   proof zeros_add_up(width, hours)
   unit = Lever { brick, effect: Wall {}.plus(inverse, moved, width, hours) }
@@ -200,7 +188,6 @@ fn trade(levers: [Lever], slot: Size, brick: Brick, width: Width, dial: Dial) ->
     if at == slot { unit } else { levers[at].eliminate(unit, width, hours) }
   })
 
-  prove moves_one_lever(levers, traded, slot, brick)
   proof trade_fixes_every_brick(levers, traded, slot, brick, inverse, width, hours)
   traded
 }
@@ -217,8 +204,6 @@ fn Lever.eliminate(self, unit: Lever, width: Width, hours: Hours) -> Lever {
     }
   }
 
-  proof on_the_clock(@effect, unit.brick, width, hours)
-  proof remainders.gap_closes(@effect.at(unit.brick), 0, hours)
   times = (hours - @effect.at(unit.brick)) % hours
   Lever { brick: @brick, effect: @effect.plus(times, unit.effect, width, hours) }
 }

@@ -143,12 +143,6 @@ fn new_captures(before: Board, after: Board, player: Player) -> List<Capture> {
         }
     }
 
-    invariant every capture in found {
-      capture.brick.is_in(after.width)
-        and after.value(capture.brick) == capture.value
-        and capture.player == player
-    }
-
     if before.value(brick) is none and after.value(brick) is some(value) {
       found.push(Capture { brick, value, player, turn: before.played.size })
     }

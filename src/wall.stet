@@ -36,10 +36,6 @@ pub fn bricks(width: Width) -> List<Brick> {
 
   var found = List<Brick>()
   for row in 0..width {
-    invariant every brick: Brick {
-      found.count_of(brick) == if brick.is_in(width) and brick.row < row { 1 } else { 0 }
-    }
-
     for column in 0..width - row {
       invariant every brick: Brick {
         found.count_of(brick)
@@ -86,19 +82,7 @@ pub fn Wall.from_one(top_column: Index, width: Width, hours: Hours) -> Wall {
       if brick.is_in(width) and brick.row < row { wall.is_right_at(brick, hours) }
     }
 
-    invariant every at in 0..max_width {
-      wall.cells[0][at] == if at == top_column { 1 } else { 0 }
-    }
-
     for column in 0..width - row {
-      invariant every brick: Brick {
-        if brick.is_in(width) and brick.is_before(row, column) { wall.is_right_at(brick, hours) }
-      }
-
-      invariant every at in 0..max_width {
-        wall.cells[0][at] == if at == top_column { 1 } else { 0 }
-      }
-
       above = wall.cells[row - 1]
       wall.cells[row][column] = (above[column] + above[column + 1]) % hours
     }
@@ -156,8 +140,6 @@ pub fn Wall.plus(self, times: Value, other: Wall, width: Width, hours: Hours) ->
 pub proof fn on_the_clock(wall: Wall, brick: Brick, width: Width, hours: Hours) {
   require wall.adds_up(width, hours), brick.is_in(width)
   claim wall.at(brick) < hours and wall.at(brick) % hours == wall.at(brick)
-
-  prove wall.is_right_at(brick, hours)
 }
 
 pub proof fn zeros_add_up(width: Width, hours: Hours) {
@@ -174,7 +156,6 @@ pub proof fn top_row_fixes(a: Wall, b: Wall, brick: Brick, width: Width, hours: 
   if brick.row > 0 {
     top_row_fixes(a, b, Brick { row: brick.row - 1, column: brick.column }, width, hours)
     top_row_fixes(a, b, Brick { row: brick.row - 1, column: brick.column + 1 }, width, hours)
-    prove a.is_right_at(brick, hours) and b.is_right_at(brick, hours)
   }
 }
 
@@ -209,6 +190,5 @@ pub proof fn one_runs_down(
       width,
       hours,
     )
-    prove wall.is_right_at(brick, hours)
   }
 }

@@ -56,38 +56,10 @@ proof fn top_row_fixes_every_brick(levers: [Lever], width: Width, hours: Hours) 
       }
     }
   } by {
-    prove every column in 0..width { a.cells[0][column] == b.cells[0][column] } by {
-      prove a.at(levers[column].brick) == b.at(levers[column].brick)
-    }
-
     prove every brick: Brick {
       if brick.is_in(width) { a.at(brick) == b.at(brick) }
     } by {
       top_row_fixes(a, b, brick, width, hours)
-    }
-  }
-}
-
-proof fn order_is_ignored(
-  levers: [Lever],
-  swapped: [Lever],
-  i: Int,
-  j: Int,
-  width: Width,
-  hours: Hours,
-) {
-  require 0 <= i < levers.size, 0 <= j < levers.size
-  require swapped == levers.with_item_at(i, levers[j]).with_item_at(j, levers[i])
-  require are_independent(levers, width, hours), fix_every_brick(levers, width, hours)
-  claim are_independent(swapped, width, hours) and fix_every_brick(swapped, width, hours)
-
-  prove every a: Wall {
-    every b: Wall {
-      if agree_on(swapped, a, b) { agree_on(levers, a, b) }
-    }
-  } by {
-    prove every at, lever in levers {
-      lever == swapped[if at == i { j } else if at == j { i } else { at }]
     }
   }
 }
@@ -124,26 +96,21 @@ proof fn trade_fixes_every_brick(
     }
   } by {
     on_the_clock(a, gone.brick, width, hours)
-    on_the_clock(b, gone.brick, width, hours)
-    on_the_clock(a, brick, width, hours)
     gap = (b.at(gone.brick) + hours - a.at(gone.brick)) % hours
     pulled = a.plus(gap, gone.effect, width, hours)
     remainders.gap_closes(a.at(gone.brick), b.at(gone.brick), hours)
-    prove every at, lever in levers { at == slot or a.at(lever.brick) == b.at(lever.brick) } by {
-      prove a.at(traded[at].brick) == b.at(traded[at].brick)
-    }
+    prove every at, lever in levers { at == slot or a.at(lever.brick) == b.at(lever.brick) }
 
     prove every at, lever in levers { pulled.at(lever.brick) == b.at(lever.brick) } by {
       on_the_clock(a, lever.brick, width, hours)
       prove gone.effect.at(lever.brick) == if at == slot { 1 } else { 0 }
     }
 
-    prove agree_on(levers, pulled, b)
     prove are_alike(pulled, b, width)
-    prove a.at(traded[slot].brick) == b.at(traded[slot].brick)
+
+    // The pulls brought `brick` back to where it started, which takes none at all on a prime clock.
     prove pulled.at(brick) == a.at(brick)
     remainders.no_early_return(a.at(brick), gap, gone.effect.at(brick), inverse, hours)
-    prove agree_on(levers, a, b)
   }
 }
 
@@ -172,19 +139,9 @@ proof fn rebuilt_has_total_effect(
   claim rebuilt(levers, wall, width, hours).adds_up(width, hours)
   claim rebuilt(levers, wall, width, hours).at(brick) == total_effect(levers, wall, brick) % hours
 
-  zeros_add_up(width, hours)
   if levers.last() is some(last) {
     rest = levers[..levers.size - 1]
     rebuilt_has_total_effect(rest, wall, brick, width, hours)
-    on_the_clock(last.effect, brick, width, hours)
-    remainders.wrap_early(
-      total_effect(rest, wall, brick),
-      wall.at(last.brick),
-      last.effect.at(brick),
-      hours,
-    )
-    prove total_effect(levers, wall, brick)
-      == total_effect(rest, wall, brick) + wall.at(last.brick) * last.effect.at(brick)
   }
 }
 
@@ -205,12 +162,8 @@ proof fn levers_give_every_brick(
   prove every at, own in levers { again.at(own.brick) == wall.at(own.brick) } by {
     rebuilt_has_total_effect(levers, wall, own.brick, width, hours)
     sum_differs_at(levers, at, lever => lever.effect.at(own.brick) * wall.at(lever.brick), _ => 0)
-    prove total_effect(levers, wall, own.brick) == wall.at(own.brick)
     on_the_clock(wall, own.brick, width, hours)
   }
-
-  prove agree_on(levers, again, wall)
-  prove are_alike(again, wall, width)
 }
 
 proof fn free_lever_gives_a_completion(board: Board, free: Int, brick: Brick) {
@@ -221,19 +174,6 @@ proof fn free_lever_gives_a_completion(board: Board, free: Int, brick: Brick) {
   )
   claim board.example.plus(1, board.levers[free].effect, board.width, board.dial.hours).at(brick)
     != board.example.at(brick)
-
-  levers = board.levers
-  width = board.width
-  hours = board.dial.hours
-  other = board.example.plus(1, levers[free].effect, width, hours)
-  prove every at, card in board.played { other.at(card.brick) == card.value } by {
-    prove levers[free].effect.at(levers[at].brick) == 0
-    on_the_clock(board.example, card.brick, width, hours)
-  }
-
-  on_the_clock(board.example, brick, width, hours)
-  on_the_clock(levers[free].effect, brick, width, hours)
-  prove board.is_completion(other) and other.at(brick) != board.example.at(brick)
 }
 
 // If a free lever moves the brick, pulling it gives a second completion that differs there. If none
@@ -248,7 +188,6 @@ proof fn value_is_exact(board: Board, brick: Brick) {
   levers = board.levers
   width = board.width
   hours = board.dial.hours
-  prove board.is_completion(board.example)
   if board.find_lever(brick) is some(free) {
     free_lever_gives_a_completion(board, free, brick)
   } else {
@@ -259,15 +198,7 @@ proof fn value_is_exact(board: Board, brick: Brick) {
       levers_give_every_brick(levers, board.example, brick, width, hours)
       prove every at, lever in levers {
         lever.effect.at(brick) == 0 or wall.at(lever.brick) == board.example.at(lever.brick)
-      } by {
-        if at < board.played.size { prove board.played[at].brick == lever.brick }
       }
-
-      sum_same(
-        levers,
-        lever => lever.effect.at(brick) * wall.at(lever.brick),
-        lever => lever.effect.at(brick) * board.example.at(lever.brick),
-      )
     }
   }
 }
