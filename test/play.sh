@@ -16,8 +16,8 @@ done > moves
 [ "$(grep -c '^Blue plays' transcript)" = 6 ]
 grep -Eq 'wins the duel|is a draw' transcript
 
-# The largest triangle, on the largest clock.
-echo next | "$PROGRAM" --width 9 --hours 97 --red normal --blue easy --seed 1 > largest
+# The largest triangle, on the largest clock, with the deepest search.
+echo next | "$PROGRAM" --width 9 --hours 97 --red hard --blue easy --seed 1 > largest
 grep -Eq 'wins the duel|is a draw' largest
 
 # Bytes that aren't text, and a very long line.
