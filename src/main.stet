@@ -41,6 +41,10 @@ fn main() -> u8 {
 
   seed = options.seed else Random.bytes(8).load_le64(0)
   var session = Session(options.width, dial, options.red, options.blue, seed)
-  converse(edit session) catch e { return io.report(1, "bricks: {e}") }
+  converse(edit session) catch e {
+    // A closed pipe, as after `| head`, ends the program quietly, as its signal would.
+    return if e.reason is :closed { 141 } else { io.report(1, "bricks: {e}") }
+  }
+
   0
 }

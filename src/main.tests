@@ -1,5 +1,5 @@
 // These tests run the real main on a simulated machine.
-import server/scenarios { CommandResult, run_command }
+import server/scenarios { CommandResult, run_command, start_command }
 
 fn with_game(scene: fn()) { scenarios.run(main, autostart: false, scene) }
 
@@ -32,5 +32,13 @@ test "a seed repeats a duel" with scenarios {
     expect first.stdout.contains(" the duel")
     expect run_command("--red easy --blue easy --seed 5", input: "next\n") == first
     expect run_command("--red easy --blue easy --seed 6", input: "next\n") != first
+  })
+}
+
+test "a reader that goes away ends the game with 141" with scenarios {
+  with_game(() => {
+    process = start_command("")
+    process.close_output()
+    expect process.wait_for_exit(1m) == 141
   })
 }

@@ -56,8 +56,8 @@ pub fn cards(hand: [Value]) -> Text { hand.map(card => "{card}").join(" ") }
 
 fn standing(duel: Duel, player: Player) -> Text {
   name = marked(player, player.title).pad_end(6)
-  points = duel.total(player).with_noun("point", "points").pad_end(11)
-  "  {name}  {points}  cards: {cards(duel.round.hand(player))}"
+  points = duel.total(player).with_noun("point", "points").pad_end(12)
+  "  {name}  {points} cards: {cards(duel.round.hand(player))}"
 }
 
 // The triangle, and each player's points so far and cards.
@@ -82,7 +82,11 @@ pub fn last_move(round: Round) -> Text {
   headline = "{round.mover().other().title} plays {card.value} on {card.brick.name()} for {points}."
   others = taken.filter(capture => capture.brick != card.brick)
   if others.is_empty() { return headline }
-  "{headline}\n  It forces {others.map(capture => "{capture.brick.name()}={capture.value}").join(" ")}"
+  lines = others
+    .map(capture => "{capture.brick.name()}={capture.value}")
+    .chunks(10)
+    .map(line => line.join(" "))
+  "{headline}\n  It forces {lines.join("\n            ")}"
 }
 
 pub fn outcome(duel: Duel) -> Text {

@@ -1,5 +1,5 @@
 import random
-import ./helpers { dial_of, fact }
+import ./helpers { dial_of, fact, round_with }
 
 // On a 3-hour clock, each hand has a 0, a 1 and a 2.
 fn small_duel() -> Duel {
@@ -24,6 +24,16 @@ test "the position shows who holds each brick" {
       [Red]   1 point      cards: 0 2
       (Blue)  3 points     cards: 0 2
 
+    """
+}
+
+test "a big capture is listed ten bricks to a line" {
+  // The last card joins the two sides of the triangle.
+  round = round_with(7, 11, ["a1", "a2", "a3", "a5", "a6", "a7", "a4"].map(name => fact(name, 0)))
+  expect last_move(round) == """
+    Red plays 0 on a4 for 0 points.
+      It forces b3=0 b4=0 c2=0 c3=0 c4=0 d1=0 d2=0 d3=0 d4=0 e1=0
+                e2=0 e3=0 f1=0 f2=0 g1=0
     """
 }
 
