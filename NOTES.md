@@ -5,8 +5,11 @@
   neither.
 - It doesn't say whether the brick that a card is played on scores. Its value becomes forced, so it
   does.
-- A triangle that's N bricks wide always takes N cards, so the opener is told in advance who plays the
-  last card, which captures the most. A duel is therefore two rounds, and each player opens one.
+- It doesn't say how long a duel is. A triangle that's N bricks wide always takes N cards, and whoever
+  plays the last one nearly always wins the round. So a duel is two rounds with the same cards, each
+  player opens one, and the higher total wins.
+- It gives no sizes. The width is at most 9 and the clock at most 97 hours, so that a brick's name and
+  its value each take two characters.
 
 ## Rules that must always hold
 1. A brick is captured exactly when all completions of the triangle give it the same value.
@@ -16,3 +19,18 @@
 5. A move that's refused costs me nothing: no card, no points and not my turn.
 6. What the computer says to explain a capture is true, and uses only what was known at the time.
 7. The computer plays by the same rules as I do.
+
+## Other rules
+- Red opens round 1, and Blue round 2. Equal totals are a draw.
+- A hand has one card more than the opener needs, and there's no drawing. Its values are all
+  different, unless the clock has too few. 0 is a card like any other.
+- An explanation uses single sums for as long as they give anything, and then elimination, for the
+  brick with the shortest formula. A move that needs elimination is pointed out when it's played.
+- `why` is about the round on the screen, so the game waits after each round. An empty line counts as
+  `next`.
+- A hint is the move that the `normal` level would make. It's free, and doesn't change how the
+  computer plays.
+- Commands ignore case and extra spaces. `b2=5` is a move too, `?` is `help`, and `q` and `exit` are
+  `quit`.
+- Quitting, or the end of the input, exits with 0. A bad option exits with 2, a closed output pipe
+  with 141, and any other failure to read or write with 1.
