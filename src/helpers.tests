@@ -1,8 +1,9 @@
 // What several modules' tests share.
+import random
 import ./board { Board, Fact }
 import ./dial { Dial, Hours, Value }
 import ./round { Round }
-import ./wall { Brick, Width }
+import ./wall { Brick, Width, bricks }
 
 pub fn dial_of(hours: Hours) -> Dial { Dial.of(hours) else panic("{hours} isn't prime") }
 
@@ -52,4 +53,33 @@ pub fn round_with(width: Width, hours: Hours, cards: [Fact]) -> Round {
   var round = Round(width, dial_of(hours), cards.map(card => card.value), :red)
   for card in cards { round.play(card) }
   round
+}
+
+// Small clocks make the most coincidences, and large ones the longest numbers.
+pub fn random_dial(edit rng: random.Rng) -> Dial {
+  dial_of(rng.choice([Hours(2), 3, 5, 7, 11, 97]) else panic("no clock"))
+}
+
+pub fn random_move(round: Round, edit rng: random.Rng) -> Fact {
+  open = bricks(round.board.width).filter(brick => round.capture_of(brick) is none)
+  hand = round.hand(round.mover())
+  Fact { brick: open[rng.below(open.size)], value: hand[rng.below(hand.size)] }
+}
+
+// Adds the third brick of any sum that has two known ones, for as long as there is one.
+pub fn reached_by_single_sums(start: [Brick], width: Width) -> Set<Brick> {
+  var known = Set.of(start)
+  loop {
+    count = known.size
+    for Brick { row, column } in bricks(width).filter(brick => brick.row > 0) {
+      sum = [
+        Brick { row, column },
+        Brick { row: row - 1, column },
+        Brick { row: row - 1, column: column + 1 },
+      ]
+      if sum.count(brick => known.has(brick)) == 2 { known.extend(sum) }
+    }
+
+    if known.size == count { return known }
+  }
 }

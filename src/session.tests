@@ -1,4 +1,6 @@
-import ./helpers { dial_of }
+import ./board { Board }
+import ./helpers { dial_of, named, random_dial, random_move, reached_by_single_sums }
+import ./round { Player }
 import ./wall { bricks }
 
 // On a 3-hour clock, each hand has a 0, a 1 and a 2.
@@ -73,5 +75,133 @@ test "every line gets an answer" (blue: Seat, script: List<Typed>) {
   for typed in script {
     expect not session.answer(typed.line()).is_blank()
     while session.computer_turn() is not none {}
+  }
+}
+
+test "a move that needs elimination is pointed out, and the totals carry into round 2" {
+  var session = small_session(:human, ["a1 1", "a3 2"])
+  expect session.answer("c1 2") == """
+    Red plays 2 on c1 for 5 points.
+      It forces a2=1 b1=2 b2=0
+      No single sum gives a2. Type `why a2` to see how it follows.
+
+      [1]   [1]   (2)
+         [2]   [0]
+            [2]
+
+      [Red]   6 points     cards: 0
+      (Blue)  2 points     cards: 0 1
+
+    """
+  expect session.answer("next") == """
+    Round 2 of 2 takes 3 cards. Blue plays the first, and also the last.
+
+       a1    a2    a3
+          b1    b2
+             c1
+
+      [Red]   6 points     cards: 0 1 2
+      (Blue)  2 points     cards: 0 1 2
+
+    """
+}
+
+// Someone who watches a duel and keeps their own score. They rely on Board for what's decided, and
+// on nothing in Round, Duel or the view.
+type Referee { board: Board, owners: Map<Brick, Player>, hands: [List<Int>; 2], totals: [Int; 2] }
+
+fn points_text(points: Int) -> Text {
+  if points == 1 { "1 point" } else { "{points.with_commas()} points" }
+}
+
+fn squeezed(text: Str) -> Text { text.words().list().join(" ") }
+
+// Returns the position with single spaces. view.tests has the layout.
+fn Referee.position(self) -> Text {
+  labels = bricks(@board.width).map(brick => {
+    value = @board.value(brick) else return brick.name()
+    if @owners.get(brick) == :red { "[{value}]" } else { "({value})" }
+  })
+
+  standings = [(0, "[Red]"), (1, "(Blue)")].map(((side, name)) => {
+    "{name} {points_text(@totals[side])} cards: {@hands[side].map(card => "{card}").join(" ")}"
+  })
+
+  (labels + standings).join(" ")
+}
+
+// Returns what has to be announced for the move, before any notice and the position.
+fn Referee.record(edit self, player: Player, card: Fact) -> Text {
+  @board = @board.with_card(card)
+  edit hand = @hands[Int(player)]
+  _ = hand.remove(hand.find(card.value) else panic("the card isn't held"))
+  var points = 0, forced = ""
+  for brick in bricks(@board.width) {
+    if not @owners.has(brick) and @board.value(brick) is some(value) {
+      @owners[brick] = player
+      points += value
+      if brick != card.brick { forced.add(" {brick.name()}={value}") }
+    }
+  }
+
+  @totals[Int(player)] += points
+  headline = "{player.title} plays {card.value} on {card.brick.name()} for {points_text(points)}."
+  if forced.is_empty() { headline } else { "{headline} It forces{forced}" }
+}
+
+// Returns the notice that's due if single sums don't lead from these bricks to all the decided
+// ones.
+fn Referee.notice(self, known: [Brick]) -> Text {
+  near = reached_by_single_sums(known, @board.width)
+  distant = @owners.keys().filter(brick => not near.has(brick))
+  brick =
+    distant.min_by(brick => @board.formula(brick).count(term => term.times != 0)) else return ""
+  "No single sum gives {brick.name()}. Type `why {brick.name()}` to see how it follows."
+}
+
+fn Referee.outcome(self) -> Text {
+  [red, blue] = @totals
+  if red > blue { return "Red wins the duel, {red} to {blue}." }
+  if blue > red { return "Blue wins the duel, {blue} to {red}." }
+  "The duel is a draw, at {red} each."
+}
+
+test "a referee agrees with all that's printed in a duel of any size" (width: Width, seed: u64) {
+  var rng = random.new(seed)
+  dial = random_dial(edit rng)
+  var session = Session(width, dial, :human, :human, seed)
+  dealt = session.duel.round.hand(:red).map(card => Int(card))
+  var totals = [0, 0]
+  for (number, order) in [(1, [Player.red, :blue]), (2, [Player.blue, :red])] {
+    var referee = Referee {
+      board: Board(width, dial),
+      owners: Map(),
+      hands: [dealt, dealt],
+      totals,
+    }
+
+    opening = squeezed(if number == 1 { session.opening() } else { session.answer("next") })
+    closer = order[(width - 1) % 2]
+    last = if closer == order[0] { "also" } else { closer.title }
+    expect opening.ends_with(
+      "Round {number} of 2 takes {width} cards. {order[0].title} plays the first, and {last} the last. {referee.position()}"
+    )
+
+    for turn in 0..width {
+      player = order[turn % 2]
+      expect session.prompt() == "{player.title} to play."
+
+      card = random_move(session.duel.round, edit rng)
+      known = referee.owners.keys() + [card.brick]
+      announced = referee.record(player, card)
+      ending = if number == 2 and turn == width - 1 { referee.outcome() } else { "" }
+      expect squeezed(session.answer("{card.brick.name()} {card.value}"))
+        == squeezed("{announced} {referee.notice(known)} {referee.position()} {ending}")
+      expect squeezed(session.answer("board")) == squeezed(referee.position())
+    }
+
+    expect session.prompt()
+      .ends_with(if number == 1 { "next for round 2." } else { "quit to leave." })
+    totals = referee.totals
   }
 }

@@ -39,3 +39,12 @@ test "a big capture is listed ten bricks to a line" {
 
 expect round_heading(small_duel())
   == "Round 1 of 2 takes 4 cards. Red plays the first, and Blue the last."
+
+test "two-digit values keep their places in the triangle" {
+  round = round_with(3, 97, [fact("a1", 96), fact("a2", 50)])
+  expect triangle(3, brick => brick_label(round, brick)) == """
+      [96]  (50)   a3
+         (49)   b2
+             c1
+    """
+}
