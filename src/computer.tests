@@ -1,5 +1,5 @@
 import ./dial { Value }
-import ./helpers { dial_of, fact }
+import ./helpers { dial_of, fact, random_move }
 
 // Tries every card on every brick, and lets the rules say which are allowed.
 fn allowed_moves(round: Round) -> List<Fact> {
@@ -10,23 +10,42 @@ fn allowed_moves(round: Round) -> List<Fact> {
 
 // The mover's lead after this card and the best replies, with nothing skipped.
 fn plain_lead(round: Round, card: Fact, depth: Int) -> Int {
-  next = after(round, card)
+  var next = copy round
+  next.play(card)
   if depth == 1 or next.is_over() { return next.score(round.mover()) - next.score(next.mover()) }
   -(allowed_moves(next).map(reply => plain_lead(next, reply, depth - 1)).max()
     else panic("no move"))
 }
 
+fn expect_best(round: Round, card: Fact, depth: Int) {
+  best = allowed_moves(round).map(other => plain_lead(round, other, depth)).max()
+  expect plain_lead(round, card, depth) == best
+}
+
+// The depths are README.md's, and are written again here so that a slip in Level shows.
+const depths = [(Level.easy, 1), (Level.normal, 2), (Level.hard, 4)]
+
 test "each level's move is legal, and as good as a full search finds" {
-  level = each(Level.all)
+  (level, depth) = each(depths)
   var rng = random.new(each(0..3))
   cards = rng.sample([Value(0), 1, 2, 3, 4], 2)
   var round = Round(4, dial_of(5), cards, :red)
   while not round.is_over() {
     card = choose(round, level, edit rng)
-    best = allowed_moves(round).map(other => plain_lead(round, other, level.depth)).max()
-    expect plain_lead(round, card, level.depth) == best
+    expect_best(round, card, depth)
     round.play(card)
   }
+}
+
+test "it also finds the best move partway through a wide triangle, with unequal hands" {
+  // The full search at depth 4 is only affordable near the end of a round.
+  (level, depth, played) = each((Level.easy, 1, 4), (Level.normal, 2, 4), (Level.hard, 4, 6))
+  var rng = random.new(each(0..4))
+  dial = dial_of(each(3, 7))
+  cards = List.filled_by(5, _ => Value(rng.below(dial.hours)))
+  var round = Round(9, dial, cards, :blue)
+  for _ in 0..played { round.play(random_move(round, edit rng)) }
+  expect_best(round, choose(round, level, edit rng), depth)
 }
 
 test "it spots a capture that no single sum gives" {

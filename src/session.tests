@@ -1,4 +1,5 @@
 import ./board { Board }
+import ./dial { Hours }
 import ./helpers { dial_of, named, random_dial, random_move, reached_by_single_sums }
 import ./round { Player }
 import ./wall { bricks }
@@ -50,6 +51,37 @@ test "the computer moves only for its own side" {
   _ = session.answer("a1 1")
   expect session.computer_turn()?.starts_with("Blue plays") == true
   expect session.computer_turn() is none
+}
+
+// Lists the first moves that a seat makes on a triangle 5 bricks wide, with one deal and several
+// ways of breaking ties.
+fn openings(seat: Seat, hours: Hours, deal: u64, tries: Size) -> Set<Text> {
+  Set.of(List.filled_by(tries, seed => {
+    var session = Session(5, dial_of(hours), seat, :human, deal)
+    session.rng = random.new(seed)
+    _ = session.computer_turn()
+    card = session.duel.round.board.played[0]
+    "{card.brick.name()} {card.value}"
+  }))
+}
+
+// The best moves in these two deals were found by a separate full search, at each depth:
+//
+//   hours  cards     1 ahead   2 ahead  3 ahead     4 ahead               5 ahead
+//   3      0 1 1 2   any 2     e1       b2, b3, c2  a3, b2, b3, c1 to c3  a1 to a5
+//   5      0 2 3 4   any 4     e1       e1          c2                    a1, a5, d1, d2, e1
+test "the easy, normal and hard seats look exactly 1, 2 and 4 cards ahead" {
+  expect openings(:easy, 3, 0, 200) == Set.of(bricks(5).map(brick => "{brick.name()} 2"))
+  expect openings(:normal, 3, 0, 5) == Set.of<Text>(["e1 2"])
+  expect openings(:hard, 5, 2, 2) == Set.of<Text>(["c2 4"])
+}
+
+test "a hint is the normal level's move, and changes nothing" {
+  (hours, deal, hint) = each((3, 0, "Try e1 2."), (5, 2, "Try e1 4."))
+  var session = Session(5, dial_of(hours), :human, :hard, u64(deal))
+  var before = copy session
+  expect session.answer("hint") == hint
+  expect session.duel == before.duel and session.rng.below(1 << 40) == before.rng.below(1 << 40)
 }
 
 test "a hint can be played as it's written" {
