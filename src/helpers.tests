@@ -83,3 +83,14 @@ pub fn reached_by_single_sums(start: [Brick], width: Width) -> Set<Brick> {
     if known.size == count { return known }
   }
 }
+
+// Returns a round as it stood after each of its cards, which are played at random.
+pub fn random_history(width: Width, seed: u64) -> List<Round> {
+  var rng = random.new(seed)
+  dial = random_dial(edit rng)
+  var round = Round(width, dial, List.filled_by(5, _ => Value(rng.below(dial.hours))), :red)
+  List.filled_by(width, _ => {
+    round.play(random_move(round, edit rng))
+    copy round
+  })
+}

@@ -1,5 +1,7 @@
 import ./dial { Value }
-import ./helpers { Small, all_triangles, dial_of, fact, named, round_with }
+import ./helpers {
+  Small, all_triangles, dial_of, fact, named, random_history, reached_by_single_sums, round_with,
+}
 import ./wall { bricks }
 
 // Names the bricks on the way to this one, with a ! after each distant step.
@@ -53,5 +55,33 @@ test "every step follows from the sums, and from what was known at the time" (
     }
 
     expect known.last() == capture.fact()
+  }
+}
+
+test "elimination waits for single sums to run out, and takes the shortest formula" (
+  width: Width,
+  seed: u64,
+) {
+  history = random_history(width, seed)
+  finished = history[width - 1]
+  for turn, round in history {
+    var known: List<Brick> = [round.board.played[turn].brick]
+    if turn > 0 {
+      known += history[turn - 1].captures.map(capture => capture.brick)
+    }
+
+    for step in steps(finished, turn) {
+      waiting = round.captures.map(capture => capture.brick).filter(brick => not known.has(brick))
+      expect waiting.has(step.found.brick)
+      if step.is_distant {
+        expect reached_by_single_sums(known, width).size == known.size
+        lengths = waiting.map(brick => round.board.formula(brick).count(term => term.times != 0))
+        expect step.terms.size == lengths.min()
+      }
+
+      known.push(step.found.brick)
+    }
+
+    expect known.size == round.captures.size
   }
 }
