@@ -3,6 +3,8 @@ import ./helpers { fact, named }
 expect parse(each("b2 5", "  B2   5 ", "b2=5", "b2 = 05", "b2\t5")) == :play(fact("b2", 5))
 expect parse("Why C3") == :why(named("c3"))
 expect parse(each("quit", "Q", "exit")) == :quit
+expect parse(each("help", "?")) == :help
+expect parse("HINT") == :hint and parse("board") == :board
 expect parse(each("", "  ", "next")) == :next
 
 test "anything else isn't a command" {

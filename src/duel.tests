@@ -31,3 +31,19 @@ test "a hand repeats a value only if the clock has too few" (seed: u64) {
   expect Set.of(deal(6, 7, edit rng)).size == 4
   expect deal(9, 2, edit rng) == [0, 0, 0, 1, 1, 1]
 }
+
+test "a hand has one card more than the opener needs, as varied as the clock allows" (seed: u64) {
+  var rng = random.new(seed)
+  for (width, size) in [(2, 2), (3, 3), (4, 3), (5, 4), (6, 4), (7, 5), (8, 5), (9, 6)] {
+    for hours in [2, 3, 5, 97] {
+      cards = deal(width, hours, edit rng)
+      expect cards.size == size and Set.of(cards).size == min(size, hours)
+    }
+  }
+}
+
+test "any value on the clock can be dealt" {
+  var rng = random.new(0), seen = Set<Value>()
+  for _ in 0..50 { seen.extend(deal(2, 7, edit rng)) }
+  expect seen.keys().sorted() == [0, 1, 2, 3, 4, 5, 6]
+}

@@ -42,3 +42,25 @@ test "a reader that goes away ends the game with 141" with scenarios {
     expect process.wait_for_exit(1m) == 141
   })
 }
+
+test "the defaults are 6 bricks, 7 hours, and a person against the normal level" with scenarios {
+  with_game(() => {
+    moves = ["a1", "b2", "c3"].flat_map(name => List.filled_by(7, value => "{name} {value}\n"))
+    input = moves.join("")
+    plain = run_command("--seed 1", input: input)
+    expect plain.stdout.contains("Blue plays") and not plain.stdout.contains("Blue to play")
+    expect run_command("--seed 1 --width 6 --hours 7 --red human --blue normal", input: input)
+      == plain
+    for other in ["--width 5", "--hours 5", "--red easy", "--blue easy", "--blue human"] {
+      expect run_command("--seed 1 {other}", input: input) != plain
+    }
+  })
+}
+
+test "each option reaches the game" with scenarios {
+  with_game(() => {
+    shown = run_command("--width 3 --hours 11 --red easy --blue human", input: "").stdout
+    expect shown.contains("runs from 0 to 10,\nso 10 + 1 = 0.") and shown.contains("takes 3 cards")
+    expect shown.contains("\nRed plays ") and shown.ends_with("Blue to play.\n")
+  })
+}

@@ -23,3 +23,15 @@ grep -Eq 'wins the duel|is a draw' largest
 # Bytes that aren't text, and a very long line.
 { printf '\377\376\n'; head -c 10000000 /dev/zero | tr '\0' a; printf '\nquit\n'; } | "$PROGRAM" > odd
 [ "$(grep -c '^Type a move' odd)" = 2 ]
+
+# Input that can't be read, and output that can't be written, each exit with 1.
+status=0
+"$PROGRAM" < . > /dev/null 2> complaint || status=$?
+[ "$status" = 1 ]
+grep -q '^bricks: ' complaint
+if [ -c /dev/full ]; then
+  status=0
+  "$PROGRAM" < /dev/null > /dev/full 2> complaint || status=$?
+  [ "$status" = 1 ]
+  grep -q '^bricks: ' complaint
+fi
