@@ -128,7 +128,14 @@ pub fn Board.formula(self, brick: Brick) -> List<Term> {
 }
 
 // Every brick is decided once a card has been played for each row.
-pub fn Board.is_finished(self) -> Bool { @played.size == @width }
+pub fn Board.is_finished(self) -> Bool {
+  claim result == every brick: Brick {
+    if brick.is_in(@width) { @value(brick) is not none }
+  }
+
+  prove if @played.size < @width { @value(@levers[@played.size].brick) is none }
+  @played.size == @width
+}
 
 // Returns the board after a card is played on an undecided brick. Any value will do.
 pub fn Board.with_card(self, card: Fact) -> Board {

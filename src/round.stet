@@ -44,7 +44,8 @@ spec fn is_decided(board: Board, brick: Brick) -> Bool {
 // Both players start with these cards.
 pub fn Round.new(width: Width, dial: Dial, cards: [Value], opener: Player) -> Round {
   require cards.all(card => card < dial.hours)
-  claim result.captures.is_empty() and result.mover() == opener
+  claim result.board.width == width and result.board.dial == dial and result.board.played.is_empty()
+  claim result.captures.is_empty() and result.opener == opener and result.mover() == opener
   claim result.hand(:red) == cards and result.hand(:blue) == cards
 
   Round { board: Board(width, dial), opener, captures: [], red_hand: cards, blue_hand: cards }
@@ -58,7 +59,14 @@ pub fn Round.mover(self) -> Player {
   if @board.played.size % 2 == 0 { @opener } else { @opener.other() }
 }
 
-pub fn Round.is_over(self) -> Bool { @board.is_finished() }
+pub fn Round.is_over(self) -> Bool {
+  // A round ends as soon as every brick is captured, and no sooner.
+  claim result == every brick: Brick {
+    if brick.is_in(@board.width) { @capture_of(brick) is not none }
+  }
+
+  @board.is_finished()
+}
 
 pub fn Round.capture_of(self, brick: Brick) -> Capture? {
   @captures.first_where(capture => capture.brick == brick)
