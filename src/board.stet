@@ -49,6 +49,19 @@ pub spec fn Board.forces(self, brick: Brick, value: Value) -> Bool {
   }
 }
 
+// The same, if only the first `count` cards had been played.
+pub spec fn Board.first_cards_force(self, count: Int, brick: Brick, value: Value) -> Bool {
+  every wall: Wall {
+    if @fits_first_cards(count, wall) { wall.at(brick) == value }
+  }
+}
+
+pub spec fn Board.fits_first_cards(self, count: Int, wall: Wall) -> Bool {
+  wall.adds_up(@width, @dial.hours) and every at, card in @played {
+    if at < count { wall.at(card.brick) == card.value }
+  }
+}
+
 pub fn Board.new(width: Width, dial: Dial) -> Board {
   claim result.width == width and result.dial == dial and result.played.is_empty()
   claim every brick: Brick {
@@ -174,6 +187,38 @@ pub proof fn decided_bricks_stay(before: Board, after: Board, card: Fact) {
   } by {
     prove before.forces(brick, before.example.at(brick))
   }
+}
+
+// Playing a card doesn't change what the cards before it force.
+pub proof fn history_stays(before: Board, after: Board, card: Fact, count: Int, fact: Fact) {
+  require after.width == before.width,
+    after.dial == before.dial,
+    after.played == before.played + [card]
+  require count <= before.played.size
+  claim after.first_cards_force(count, fact.brick, fact.value)
+    == before.first_cards_force(count, fact.brick, fact.value)
+
+  prove every wall: Wall {
+    after.fits_first_cards(count, wall) == before.fits_first_cards(count, wall)
+  }
+}
+
+pub proof fn all_cards_force(board: Board, fact: Fact) {
+  claim board.first_cards_force(board.played.size, fact.brick, fact.value)
+    == board.forces(fact.brick, fact.value)
+
+  prove every wall: Wall {
+    board.fits_first_cards(board.played.size, wall) == board.is_completion(wall)
+  }
+}
+
+// Each card went on a brick that the cards before it left open.
+pub proof fn no_card_was_forced(board: Board, at: Size) {
+  require at < board.played.size
+  claim board.played[at].brick.is_in(board.width)
+  claim not board.first_cards_force(at, board.played[at].brick, board.played[at].value)
+
+  later_lever_leaves_it_open(board, at, board.played[at].brick)
 }
 
 // Replaces the lever in `slot` with one on `brick`, and eliminates that brick from all the others.

@@ -1,5 +1,7 @@
 // One round of the duel: whose turn it is, the cards in hand, and who has captured what.
-import ./board { Board, Fact, decided_bricks_stay }
+import ./board {
+  Board, Fact, all_cards_force, decided_bricks_stay, history_stays, no_card_was_forced,
+}
 import ./dial { Dial, Value }
 import ./wall { Brick, Width, bricks }
 
@@ -34,11 +36,21 @@ pub type Round {
   claim every capture in @captures {
     capture.brick.is_in(@board.width) and @board.value(capture.brick) == capture.value
   }
+  // A capture's turn is when its brick became forced, and it belongs to whoever played then.
+  claim every capture in @captures { was_forced_on_its_turn(@board, capture) }
+  claim every capture in @captures { (capture.player == @opener) == (capture.turn % 2 == 0) }
   claim every card in @red_hand { card < @board.dial.hours }
   claim every card in @blue_hand { card < @board.dial.hours }
 
 spec fn is_decided(board: Board, brick: Brick) -> Bool {
   brick.is_in(board.width) and board.value(brick) is not none
+}
+
+// The cards up to and including that turn's force the brick, and the cards before it don't.
+pub spec fn was_forced_on_its_turn(board: Board, capture: Capture) -> Bool {
+  capture.turn < board.played.size
+    and board.first_cards_force(capture.turn + 1, capture.brick, capture.value)
+    and not board.first_cards_force(capture.turn, capture.brick, capture.value)
 }
 
 // Both players start with these cards.
@@ -72,6 +84,11 @@ pub fn Round.capture_of(self, brick: Brick) -> Capture? {
   @captures.first_where(capture => capture.brick == brick)
 }
 
+// Lists what the latest card captured.
+pub fn Round.latest_captures(self) -> List<Capture> {
+  @captures.filter(capture => capture.turn == @board.played.size - 1)
+}
+
 pub fn Round.score(self, player: Player) -> Int {
   claim result
     == @captures.filter(capture => capture.player == player).sum(capture => capture.value)
@@ -102,12 +119,21 @@ pub fn Round.play(edit self, card: Fact) {
   claim (old @captures).is_prefix_of(@captures)
   claim every capture in @captures[(old @captures).size..] { capture.player == (old self).mover() }
 
+  // The latest captures, which are announced, are just those new ones, and are all that's scored.
+  claim if succeeds { @captures == old @captures + @latest_captures() }
+  claim if succeeds {
+    @score((old self).mover())
+        == (old self).score((old self).mover()) + @latest_captures().sum(capture => capture.value)
+      and @score(@mover()) == (old self).score(@mover())
+  }
+
   // The card goes from that player's hand to the board, and the turn passes.
   claim if succeeds {
     @board.played == (old @board).played + [card]
       and @mover() == (old self).mover().other()
       and @board.width == (old @board).width
       and @board.dial == (old @board).dial
+      and @opener == old @opener
       and is_permutation(
         (old self).hand((old self).mover()),
         @hand((old self).mover()) + [card.value],
@@ -119,7 +145,21 @@ pub fn Round.play(edit self, card: Fact) {
   player = @mover()
   after = @board.with_card(card)
   proof decided_bricks_stay(@board, after, card)
-  @captures += new_captures(@board, after, player)
+  taken = new_captures(@board, after, player)
+  prove every capture in @captures { was_forced_on_its_turn(after, capture) } by {
+    history_stays(@board, after, card, capture.turn, capture.fact())
+    history_stays(@board, after, card, capture.turn + 1, capture.fact())
+  }
+
+  prove every capture in taken { was_forced_on_its_turn(after, capture) } by {
+    history_stays(@board, after, card, capture.turn, capture.fact())
+    all_cards_force(@board, capture.fact())
+    all_cards_force(after, capture.fact())
+  }
+
+  proof filter_none(@captures, capture => capture.turn == after.played.size - 1)
+  proof filter_all(taken, capture => capture.turn == after.played.size - 1)
+  @captures += taken
   @board = after
   edit hand = if player == :red { @red_hand } else { @blue_hand }
   _ = hand.remove(hand.find(card.value) else panic("the card is in the hand"))
@@ -136,7 +176,9 @@ fn new_captures(before: Board, after: Board, player: Player) -> List<Capture> {
   claim every capture in result {
     capture.brick.is_in(after.width)
       and after.value(capture.brick) == capture.value
+      and before.value(capture.brick) is none
       and capture.player == player
+      and capture.turn == before.played.size
   }
 
   var found = List<Capture>()
@@ -163,6 +205,20 @@ fn new_captures(before: Board, after: Board, player: Player) -> List<Capture> {
 pub proof fn captured_exactly_when_forced(round: Round, brick: Brick, value: Value) {
   require brick.is_in(round.board.width)
   claim (round.capture_of(brick)?.value == value) == round.board.forces(brick, value)
+}
+
+// A card captures its own brick, at its own value, on its own turn.
+pub proof fn card_captures_its_brick(round: Round, turn: Size) {
+  require turn < round.board.played.size
+  claim round.capture_of(round.board.played[turn].brick) is some(capture)
+    and capture.value == round.board.played[turn].value
+    and capture.turn == turn
+
+  card = round.board.played[turn]
+  no_card_was_forced(round.board, turn)
+  captured_exactly_when_forced(round, card.brick, card.value)
+  prove round.board.forces(card.brick, card.value)
+  prove round.board.first_cards_force(turn + 1, card.brick, card.value)
 }
 
 // When the round is over, every brick is captured, and each is the sum of the two above it.

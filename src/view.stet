@@ -77,7 +77,7 @@ pub fn round_heading(duel: Duel) -> Text {
 // Says what the latest card captured.
 pub fn last_move(round: Round) -> Text {
   card = round.board.played.last() else panic("a card has been played")
-  taken = round.captures.filter(capture => capture.turn == round.board.played.size - 1)
+  taken = round.latest_captures()
   points = taken.sum(capture => capture.value).with_noun("point", "points")
   headline = "{round.mover().other().title} plays {card.value} on {card.brick.name()} for {points}."
   others = taken.filter(capture => capture.brick != card.brick)

@@ -176,6 +176,25 @@ proof fn free_lever_gives_a_completion(board: Board, free: Int, brick: Brick) {
     != board.example.at(brick)
 }
 
+// Pulling a lever leaves the cards before it alone, so they don't force any brick that it moves.
+proof fn later_lever_leaves_it_open(board: Board, at: Size, brick: Brick) {
+  require at < board.width, brick.is_in(board.width), board.levers[at].effect.at(brick) != 0
+  claim not board.first_cards_force(at, brick, board.example.at(brick))
+
+  pulled = board.example.plus(1, board.levers[at].effect, board.width, board.dial.hours)
+  on_the_clock(board.example, brick, board.width, board.dial.hours)
+  on_the_clock(board.levers[at].effect, brick, board.width, board.dial.hours)
+  prove pulled.at(brick) != board.example.at(brick)
+  prove every earlier, card in board.played {
+    if earlier < at { pulled.at(card.brick) == card.value }
+  } by {
+    prove board.levers[at].effect.at(board.levers[earlier].brick) == 0
+    on_the_clock(board.example, card.brick, board.width, board.dial.hours)
+  }
+
+  prove board.fits_first_cards(at, pulled)
+}
+
 // If a free lever moves the brick, pulling it gives a second completion that differs there. If none
 // does, the brick depends only on the cards.
 proof fn value_is_exact(board: Board, brick: Brick) {
