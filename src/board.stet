@@ -134,6 +134,13 @@ pub fn Board.formula(self, brick: Brick) -> List<Term> {
     terms_give_total_effect(@levers, result, wall, brick)
   }
 
+  // It makes no use of a card that was played after the brick became forced.
+  claim every at, term in result {
+    if @first_cards_force(at, brick, @example.at(brick)) { term.times == 0 }
+  } by {
+    if term.times != 0 { later_lever_leaves_it_open(self, at, brick) }
+  }
+
   List.filled_by(@played.size, at => Term {
     times: @levers[at].effect.at(brick),
     known: @played[at],

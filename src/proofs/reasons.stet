@@ -1,0 +1,72 @@
+// Why each step of an explanation is true, and uses only what was known at the time.
+part of reasons
+
+spec fn is_sum_of(below: Brick, left: Brick, right: Brick, width: Width) -> Bool {
+  below.is_in(width)
+    and left.row + 1 == below.row
+    and right.row == left.row
+    and left.column == below.column
+    and right.column == left.column + 1
+}
+
+// One of the triangle's sums says that brick = first + sign × second.
+spec fn is_sum_for(brick: Brick, first: Brick, sign: Int, second: Brick, width: Width) -> Bool {
+  (sign == 1 and is_sum_of(brick, first, second, width))
+    or (sign == -1
+      and (is_sum_of(first, second, brick, width) or is_sum_of(first, brick, second, width)))
+}
+
+proof fn one_sum_follows(step: Step, width: Width, hours: Hours) {
+  require step.terms.size == 2, step.terms[0].times == 1
+  require is_sum_for(
+    step.found.brick,
+    step.terms[0].known.brick,
+    step.terms[1].times,
+    step.terms[1].known.brick,
+    width,
+  )
+  claim step.follows_from_sums(width, hours)
+
+  brick = step.found.brick
+  first = step.terms[0].known.brick
+  second = step.terms[1].known.brick
+  sign = step.terms[1].times
+  prove every wall: Wall {
+    if wall.adds_up(width, hours) {
+      wall.at(brick)
+        == step.terms.sum(term => term.times * wall.at(term.known.brick)).floor_mod(hours)
+    }
+  } by {
+    prove step.terms.sum(term => term.times * wall.at(term.known.brick))
+      == wall.at(first) + sign * wall.at(second)
+    on_the_clock(wall, brick, width, hours)
+    on_the_clock(wall, second, width, hours)
+    if sign == 1 {
+      prove wall.is_right_at(brick, hours)
+      prove wall.at(brick) == (wall.at(first) + wall.at(second)) % hours
+    } else {
+      prove wall.is_right_at(first, hours)
+      prove wall.at(first) == (wall.at(brick) + wall.at(second)) % hours
+      remainders.difference_undoes_sum(wall.at(brick), wall.at(second), hours)
+    }
+  }
+}
+
+proof fn zeros_drop_out(terms: [Term], wall: Wall) {
+  claim terms.filter(term => term.times != 0).sum(term => term.times * wall.at(term.known.brick))
+    == terms.sum(term => term.times * wall.at(term.known.brick))
+}
+
+// A captured brick's formula has only the card that captured it, and the cards before that.
+proof fn formula_was_known(round: Round, capture: Capture, term: Term) {
+  require round.captures.has(capture), round.board.formula(capture.brick).has(term), term.times != 0
+  claim was_known(round, capture.turn, term.known)
+
+  board = round.board
+  prove capture.value == board.example.at(capture.brick)
+  if board.formula(capture.brick).find(term) is some(at) {
+    prove not board.first_cards_force(at, capture.brick, capture.value)
+    prove at <= capture.turn
+    card_captures_its_brick(round, at)
+  }
+}
