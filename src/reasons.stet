@@ -27,9 +27,45 @@ pub spec fn was_known(round: Round, turn: Int, fact: Fact) -> Bool {
     or any capture in round.captures { capture.turn < turn and capture.fact() == fact }
 }
 
+// The step finds one of that turn's captures, by an equation that always holds.
+pub spec fn Step.finds_a_capture(self, round: Round, turn: Int) -> Bool {
+  is_captured_on(round, turn, @found)
+    and @follows_from_sums(round.board.width, round.board.dial.hours)
+}
+
+pub spec fn is_captured_on(round: Round, turn: Int, fact: Fact) -> Bool {
+  any capture in round.captures { capture.turn == turn and capture.fact() == fact }
+}
+
+pub spec fn finds(chain: [Step], fact: Fact) -> Bool {
+  any step in chain { step.found == fact }
+}
+
+// Each step uses only what was known on that turn, and what the steps before it found.
+pub spec fn is_grounded(chain: [Step], round: Round, turn: Int) -> Bool {
+  every at, step in chain {
+    every term in step.terms {
+      was_known(round, turn, term.known)
+        or any earlier in 0..at { chain[earlier].found == term.known }
+    }
+  }
+}
+
 // Works out each brick that a turn's card forced, other than its own. A step uses only that card,
 // earlier captures and earlier steps, and is distant only if no single sum gives any more bricks.
 pub fn steps(round: Round, turn: Size) -> List<Step> {
+  require turn < round.board.played.size
+  claim every step in result { step.finds_a_capture(round, turn) }
+  claim is_grounded(result, round, turn)
+  claim every capture in round.captures {
+    if capture.turn == turn and capture.brick != round.board.played[turn].brick {
+      finds(result, capture.fact())
+    }
+  }
+
+  claim never panics
+  claim terminates
+
   card = round.board.played[turn]
   var known = round.captures.filter(capture => capture.turn < turn).map(capture => capture.fact())
   known.push(card)
@@ -39,30 +75,86 @@ pub fn steps(round: Round, turn: Size) -> List<Step> {
 
   var chain = List<Step>()
   while not waiting.is_empty() {
-    var wave = waiting.filter_map(fact => by_one_sum(fact, known, round.board.width))
-    if wave.is_empty() {
-      distant = waiting.map(fact => by_elimination(fact, round))
-      wave.push(distant.min_by(step => step.terms.size) else panic("a brick is waiting"))
+    invariant every fact in known { was_known(round, turn, fact) or finds(chain, fact) }
+    invariant every fact in waiting { is_captured_on(round, turn, fact) }
+    invariant every step in chain { step.finds_a_capture(round, turn) }
+    invariant is_grounded(chain, round, turn)
+    invariant every capture in round.captures {
+      if capture.turn == turn and capture.brick != card.brick {
+        waiting.has(capture.fact()) or finds(chain, capture.fact())
+      }
     }
 
-    for step in wave { known.push(step.found) }
-    waiting.retain(fact => not known.has(fact))
+    decreases waiting.size
+
+    wave = next_wave(waiting, known, round, turn)
+    proof wave_extends_chain(chain, wave, known, round, turn)
+    spec before = waiting
+    known += wave.map(step => step.found)
+    prove waiting.has(wave[0].found)
+    waiting.retain(fact => not wave.any(step => step.found == fact))
+    proof count_range(before, fact => wave.any(step => step.found == fact))
+    prove waiting.size < before.size
     chain += wave
   }
 
   chain
 }
 
-// Returns just the steps that lead to this capture. There are none if a card was played there.
-pub fn steps_to(round: Round, capture: Capture) -> List<Step> {
-  var needed = Set.of([capture.brick]), kept = List<Step>()
-  for step in steps(round, capture.turn).reversed() {
-    if not needed.has(step.found.brick) { continue }
-    for term in step.terms { needed.add(term.known.brick) }
-    kept.push(step)
+// Finds every waiting brick that a single sum gives, or else the one with the shortest formula.
+fn next_wave(waiting: [Fact], known: [Fact], round: Round, turn: Size) -> List<Step> {
+  proved require not waiting.is_empty()
+  proved require every fact in waiting { is_captured_on(round, turn, fact) }
+  claim not result.is_empty()
+  claim every step in result {
+    waiting.has(step.found) and step.finds_a_capture(round, turn)
   }
 
-  kept.reversed()
+  claim every step in result {
+    every term in step.terms { known.has(term.known) or was_known(round, turn, term.known) }
+  }
+
+  near = waiting.filter_map(fact => by_one_sum(fact, known, round.board.width))
+  if not near.is_empty() { return near }
+  distant = waiting.map(fact => by_elimination(fact, round))
+  [distant.min_by(step => step.terms.size) else panic("a brick is waiting")]
+}
+
+// Returns just the steps that lead to this capture. There are none if a card was played there.
+pub fn steps_to(round: Round, capture: Capture) -> List<Step> {
+  require round.captures.has(capture)
+  claim every step in result { step.finds_a_capture(round, capture.turn) }
+  claim is_grounded(result, round, capture.turn)
+  claim capture.brick == round.board.played[capture.turn].brick
+    or result.last()?.found == capture.fact()
+  claim never panics
+  claim terminates
+
+  all = steps(round, capture.turn)
+  var needed: List<Fact> = [capture.fact()], kept = List<Step>()
+  for at, step in reverse all {
+    invariant every later in kept { later.finds_a_capture(round, capture.turn) }
+    invariant needed.has(capture.fact())
+    invariant if kept.is_empty() {
+      needed == [capture.fact()] and every i in at..all.size { all[i].found != capture.fact() }
+    } else {
+      kept[kept.size - 1].found == capture.fact()
+    }
+
+    invariant every i, later in kept {
+      every term in later.terms {
+        was_known(round, capture.turn, term.known)
+          or (any earlier in 0..i { kept[earlier].found == term.known })
+          or (needed.has(term.known) and any earlier in 0..at { all[earlier].found == term.known })
+      }
+    }
+
+    if not needed.has(step.found) { continue }
+    needed += step.terms.map(term => term.known)
+    kept.insert(0, step)
+  }
+
+  kept
 }
 
 fn by_one_sum(found: Fact, known: [Fact], width: Width) -> Step? {
@@ -134,4 +226,21 @@ fn by_elimination(found: Fact, round: Round) -> Step {
   }
 
   Step { found, terms, is_distant: true }
+}
+
+// With the values that it shows, a step's arithmetic comes out right.
+pub proof fn steps_add_up(round: Round, turn: Size, chain: [Step], at: Size) {
+  require turn < round.board.played.size, at < chain.size, is_grounded(chain, round, turn)
+  require every step in chain { step.finds_a_capture(round, turn) }
+  claim chain[at].found.value
+    == chain[at].terms.sum(term => term.times * term.known.value).floor_mod(round.board.dial.hours)
+
+  example = round.board.example
+  prove every capture in round.captures { example.at(capture.brick) == capture.value }
+  prove every term in chain[at].terms { example.at(term.known.brick) == term.known.value }
+  sum_same(
+    chain[at].terms,
+    term => term.times * term.known.value,
+    term => term.times * example.at(term.known.brick),
+  )
 }

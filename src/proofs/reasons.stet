@@ -70,3 +70,16 @@ proof fn formula_was_known(round: Round, capture: Capture, term: Term) {
     card_captures_its_brick(round, at)
   }
 }
+
+proof fn wave_extends_chain(chain: [Step], wave: [Step], known: [Fact], round: Round, turn: Int) {
+  require is_grounded(chain, round, turn)
+  require every fact in known { was_known(round, turn, fact) or finds(chain, fact) }
+  require every step in wave {
+    every term in step.terms { known.has(term.known) or was_known(round, turn, term.known) }
+  }
+
+  claim is_grounded(chain + wave, round, turn)
+  claim every fact: Fact {
+    finds(chain + wave, fact) == (finds(chain, fact) or finds(wave, fact))
+  }
+}
