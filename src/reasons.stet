@@ -51,12 +51,52 @@ pub spec fn is_grounded(chain: [Step], round: Round, turn: Int) -> Bool {
   }
 }
 
+pub spec fn is_sum_of(below: Brick, left: Brick, right: Brick, width: Width) -> Bool {
+  below.is_in(width)
+    and left.row + 1 == below.row
+    and right.row == left.row
+    and left.column == below.column
+    and right.column == left.column + 1
+}
+
+// One of the triangle's sums says that brick = first + sign × second.
+pub spec fn is_sum_for(brick: Brick, first: Brick, sign: Int, second: Brick, width: Width) -> Bool {
+  (sign == 1 and is_sum_of(brick, first, second, width))
+    or (sign == -1
+      and (is_sum_of(first, second, brick, width) or is_sum_of(first, brick, second, width)))
+}
+
+// No sum has a distant step's brick beside two that were known, or had been found, before it.
+pub spec fn is_distant_only_if_needed(chain: [Step], round: Round, turn: Int) -> Bool {
+  every at, step in chain {
+    every first: Fact {
+      every second: Fact {
+        if step.is_distant
+            and (was_known(round, turn, first) or finds(chain[..at], first))
+            and (was_known(round, turn, second) or finds(chain[..at], second)) {
+          not share_a_sum(step.found.brick, first.brick, second.brick, round.board.width)
+        }
+      }
+    }
+  }
+}
+
+pub spec fn share_a_sum(brick: Brick, first: Brick, second: Brick, width: Width) -> Bool {
+  is_sum_for(brick, first, 1, second, width) or is_sum_for(brick, first, -1, second, width)
+}
+
+spec fn one_sum_gives(brick: Brick, known: [Fact], width: Width) -> Bool {
+  any first in known {
+    any second in known { share_a_sum(brick, first.brick, second.brick, width) }
+  }
+}
+
 // Works out each brick that a turn's card forced, other than its own. A step uses only that card,
 // earlier captures and earlier steps, and is distant only if no single sum gives any more bricks.
 pub fn steps(round: Round, turn: Size) -> List<Step> {
   require turn < round.board.played.size
   claim every step in result { step.finds_a_capture(round, turn) }
-  claim is_grounded(result, round, turn)
+  claim is_grounded(result, round, turn) and is_distant_only_if_needed(result, round, turn)
   claim every capture in round.captures {
     if capture.turn == turn and capture.brick != round.board.played[turn].brick {
       finds(result, capture.fact())
@@ -76,6 +116,11 @@ pub fn steps(round: Round, turn: Size) -> List<Step> {
   var chain = List<Step>()
   while not waiting.is_empty() {
     invariant every fact in known { was_known(round, turn, fact) or finds(chain, fact) }
+    invariant every fact: Fact {
+      if was_known(round, turn, fact) or finds(chain, fact) { known.has(fact) }
+    }
+
+    invariant is_distant_only_if_needed(chain, round, turn)
     invariant every fact in waiting { is_captured_on(round, turn, fact) }
     invariant every step in chain { step.finds_a_capture(round, turn) }
     invariant is_grounded(chain, round, turn)
@@ -89,6 +134,7 @@ pub fn steps(round: Round, turn: Size) -> List<Step> {
 
     wave = next_wave(waiting, known, round, turn)
     proof wave_extends_chain(chain, wave, known, round, turn)
+    proof wave_stays_distant(chain, wave, known, round, turn)
     spec before = waiting
     known += wave.map(step => step.found)
     prove waiting.has(wave[0].found)
@@ -114,6 +160,12 @@ fn next_wave(waiting: [Fact], known: [Fact], round: Round, turn: Size) -> List<S
     every term in step.terms { known.has(term.known) or was_known(round, turn, term.known) }
   }
 
+  claim every step in result {
+    if step.is_distant {
+      result.size == 1 and not one_sum_gives(step.found.brick, known, round.board.width)
+    }
+  }
+
   near = waiting.filter_map(fact => by_one_sum(fact, known, round.board.width))
   if not near.is_empty() { return near }
   distant = waiting.map(fact => by_elimination(fact, round))
@@ -125,6 +177,7 @@ pub fn steps_to(round: Round, capture: Capture) -> List<Step> {
   require round.captures.has(capture)
   claim every step in result { step.finds_a_capture(round, capture.turn) }
   claim is_grounded(result, round, capture.turn)
+  claim is_distant_only_if_needed(result, round, capture.turn)
   claim capture.brick == round.board.played[capture.turn].brick
     or result.last()?.found == capture.fact()
   claim never panics
@@ -134,6 +187,7 @@ pub fn steps_to(round: Round, capture: Capture) -> List<Step> {
   var needed: List<Fact> = [capture.fact()], kept = List<Step>()
   for at, step in reverse all {
     invariant every later in kept { later.finds_a_capture(round, capture.turn) }
+    invariant is_distant_only_if_needed(all[..at] + kept, round, capture.turn)
     invariant needed.has(capture.fact())
     invariant if kept.is_empty() {
       needed == [capture.fact()] and every i in at..all.size { all[i].found != capture.fact() }
@@ -149,6 +203,9 @@ pub fn steps_to(round: Round, capture: Capture) -> List<Step> {
       }
     }
 
+    prove all[..at + 1] + kept == all[..at] + ([step] + kept)
+    proof fewer_steps_stay_distant(all[..at + 1] + kept, at, round, capture.turn)
+    prove (all[..at + 1] + kept).without(at) == all[..at] + kept
     if not needed.has(step.found) { continue }
     needed += step.terms.map(term => term.known)
     kept.insert(0, step)
@@ -159,8 +216,10 @@ pub fn steps_to(round: Round, capture: Capture) -> List<Step> {
 
 fn by_one_sum(found: Fact, known: [Fact], width: Width) -> Step? {
   require found.brick.is_in(width)
+  claim if result is none { not one_sum_gives(found.brick, known, width) }
   claim if result is some(step) {
     step.found == found
+      and not step.is_distant
       and (every term in step.terms { known.has(term.known) })
       and every hours: Hours { step.follows_from_sums(width, hours) }
   }
@@ -184,6 +243,13 @@ fn by_one_sum(found: Fact, known: [Fact], width: Width) -> Step? {
 fn sums_for(brick: Brick, width: Width) -> List<(Brick, Int, Brick)> {
   require brick.is_in(width)
   claim every (first, sign, second) in result { is_sum_for(brick, first, sign, second, width) }
+  claim every first: Brick {
+    every second: Brick {
+      if share_a_sum(brick, first, second, width) {
+        any sum in result { sum.0 == first and sum.2 == second }
+      }
+    }
+  }
 
   Brick { row, column } = brick
   var sums = List<(Brick, Int, Brick)>()

@@ -1,21 +1,6 @@
 // Why each step of an explanation is true, and uses only what was known at the time.
 part of reasons
 
-spec fn is_sum_of(below: Brick, left: Brick, right: Brick, width: Width) -> Bool {
-  below.is_in(width)
-    and left.row + 1 == below.row
-    and right.row == left.row
-    and left.column == below.column
-    and right.column == left.column + 1
-}
-
-// One of the triangle's sums says that brick = first + sign × second.
-spec fn is_sum_for(brick: Brick, first: Brick, sign: Int, second: Brick, width: Width) -> Bool {
-  (sign == 1 and is_sum_of(brick, first, second, width))
-    or (sign == -1
-      and (is_sum_of(first, second, brick, width) or is_sum_of(first, brick, second, width)))
-}
-
 proof fn one_sum_follows(step: Step, width: Width, hours: Hours) {
   require step.terms.size == 2, step.terms[0].times == 1
   require is_sum_for(
@@ -81,5 +66,39 @@ proof fn wave_extends_chain(chain: [Step], wave: [Step], known: [Fact], round: R
   claim is_grounded(chain + wave, round, turn)
   claim every fact: Fact {
     finds(chain + wave, fact) == (finds(chain, fact) or finds(wave, fact))
+  }
+}
+
+// A step that's new in the chain had all of `known` before it, and nothing else.
+proof fn wave_stays_distant(chain: [Step], wave: [Step], known: [Fact], round: Round, turn: Int) {
+  require is_distant_only_if_needed(chain, round, turn)
+  require every fact: Fact {
+    if was_known(round, turn, fact) or finds(chain, fact) { known.has(fact) }
+  }
+
+  require every step in wave {
+    if step.is_distant {
+      wave.size == 1 and not one_sum_gives(step.found.brick, known, round.board.width)
+    }
+  }
+
+  claim is_distant_only_if_needed(chain + wave, round, turn)
+
+  longer = chain + wave
+  prove every at in 0..=chain.size { longer[..at] == chain[..at] }
+}
+
+// Leaving a step out only leaves less for single sums to work from.
+proof fn fewer_steps_stay_distant(chain: [Step], gone: Int, round: Round, turn: Int) {
+  require 0 <= gone < chain.size, is_distant_only_if_needed(chain, round, turn)
+  claim is_distant_only_if_needed(chain.without(gone), round, turn)
+
+  shorter = chain.without(gone)
+  prove every at in 0..shorter.size {
+    shorter[at] == chain[if at < gone { at } else { at + 1 }] and every fact: Fact {
+      if finds(shorter[..at], fact) {
+        finds(chain[..if at < gone { at } else { at + 1 }], fact)
+      }
+    }
   }
 }
