@@ -71,6 +71,13 @@ pub fn Round.mover(self) -> Player {
   if @board.played.size % 2 == 0 { @opener } else { @opener.other() }
 }
 
+// Each player could play out the round, and still have this many cards.
+pub spec fn Round.has_spare_cards(self, spare: Int) -> Bool {
+  turns_left = @board.width - @board.played.size
+  @hand(@mover()).size >= (turns_left + 1) / 2 + spare
+    and @hand(@mover().other()).size >= turns_left / 2 + spare
+}
+
 pub fn Round.is_over(self) -> Bool {
   // A round ends as soon as every brick is captured, and no sooner.
   claim result == every brick: Brick {
