@@ -1,4 +1,3 @@
-import ./dial { Value }
 import ./helpers { dial_of, fact, random_move }
 
 // Tries every card on every brick, and lets the rules say which are allowed.

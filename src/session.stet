@@ -40,6 +40,18 @@ fn Session.round_opening(self) -> Text { "{view.round_heading(@duel)}\n{view.pos
 
 // Makes a move if it's the computer's turn, and returns none if it isn't.
 pub fn Session.computer_turn(edit self) -> Text? {
+  claim (result is none)
+    == (old @duel.round.is_over()
+      or (if old @duel.round.mover() == :red { @red } else { @blue }) == :human)
+  claim if result is none { identical(self, old self) }
+
+  // It makes one move, which a person could have made.
+  claim if result is not none {
+    @duel.round.board.played.last() is some(card)
+      and (old @duel).round.refusal(card) is none
+      and @duel.round.board.played == (old @duel).round.board.played + [card]
+  }
+
   if @duel.round.is_over() { return none }
   seat = if @duel.round.mover() == :red { @red } else { @blue }
   card = computer.choose(@duel.round, try seat.level, edit @rng)
@@ -54,6 +66,17 @@ pub fn Session.prompt(self) -> Text {
 
 // Call this only when `computer_turn` has returned none, so that it's a person's turn.
 pub fn Session.answer(edit self, line: Str) -> Text {
+  // No line changes who plays, or how the computer will break its ties.
+  claim @red == old @red and @blue == old @blue and identical(@rng, old @rng)
+
+  // A legal move is always played. Any other line costs nothing, though `next` starts round 2.
+  claim match command.parse(line) {
+    some(:play(card)) if (old @duel).round.refusal(card) is none =>
+      @duel.round.board.played == (old @duel).round.board.played + [card]
+    some(:next) if (old @duel).is_between_rounds() => @duel.first_round == (old @duel).round
+    else => identical(@duel, old @duel)
+  }
+
   typed = command.parse(line)
     else return "Type a move such as `a1 3`, a question such as `why a1`, or help."
 
