@@ -13,8 +13,11 @@ import ./wall { Brick, Wall, Width, on_the_clock, one_runs_down, top_row_fixes, 
 // A value on a brick.
 pub data Fact { brick: Brick, value: Value }
 
+// A value on the clock, or -1 for a brick that's subtracted.
+pub type Multiplier = Int where -1 <= it <= 98
+
 // A multiple of a brick whose value is known.
-pub data Term { times: Int, known: Fact }
+pub data Term { times: Multiplier, known: Fact }
 
 // Raising `brick` by 1, while the other levers' bricks stay put, raises the whole wall by `effect`.
 data Lever { brick: Brick, effect: Wall }

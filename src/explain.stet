@@ -1,6 +1,6 @@
 // The answers to `why`, in words.
 import unicode
-import ./board { Board, Term }
+import ./board { Board, Multiplier, Term }
 import ./reasons { Step }
 import ./round { Capture, Round }
 import ./view
@@ -8,6 +8,8 @@ import ./wall { Brick, Wall }
 
 pub fn why(round: Round, brick: Brick) -> Text {
   require brick.is_in(round.board.width)
+  claim never panics
+  claim terminates
 
   capture = round.capture_of(brick) else return why_undecided(round.board, brick)
   why_captured(round, capture)
@@ -15,6 +17,10 @@ pub fn why(round: Round, brick: Brick) -> Text {
 
 // Points out the latest card's first distant capture, if it made one.
 pub fn distant_notice(round: Round) -> Text? {
+  require not round.board.played.is_empty()
+  claim never panics
+  claim terminates
+
   steps = reasons.steps(round, round.board.played.size - 1)
   name = (try steps.first_where(step => step.is_distant)).found.brick.name()
   "  No single sum gives {name}. Type `why {name}` to see how it follows."
@@ -92,7 +98,7 @@ fn elimination_table(step: Step, board: Board) -> Text {
 }
 
 // How many times each top brick goes into a multiple of this one, on the clock.
-fn makeup(times: Int, brick: Brick, board: Board) -> List<Text> {
+fn makeup(times: Multiplier, brick: Brick, board: Board) -> List<Text> {
   hours = board.dial.hours
   List.filled_by(board.width, column => {
     count = times * Wall.from_one(column, board.width, hours).at(brick) % hours
