@@ -156,6 +156,7 @@ pub fn Board.is_finished(self) -> Bool {
     if brick.is_in(@width) { @value(brick) is not none }
   }
 
+  // Until then there's a free lever, and its own brick is undecided.
   prove if @played.size < @width { @value(@levers[@played.size].brick) is none }
   @played.size == @width
 }
@@ -207,19 +208,12 @@ pub proof fn history_stays(before: Board, after: Board, card: Fact, count: Int, 
   require count <= before.played.size
   claim after.first_cards_force(count, fact.brick, fact.value)
     == before.first_cards_force(count, fact.brick, fact.value)
-
-  prove every wall: Wall {
-    after.fits_first_cards(count, wall) == before.fits_first_cards(count, wall)
-  }
 }
 
+// Counting every card that has been played gives the plain `forces`.
 pub proof fn all_cards_force(board: Board, fact: Fact) {
   claim board.first_cards_force(board.played.size, fact.brick, fact.value)
     == board.forces(fact.brick, fact.value)
-
-  prove every wall: Wall {
-    board.fits_first_cards(board.played.size, wall) == board.is_completion(wall)
-  }
 }
 
 // Each card went on a brick that the cards before it left open.
@@ -245,7 +239,6 @@ fn trade(levers: [Lever], slot: Size, brick: Brick, width: Width, dial: Dial) ->
   proof zeros_add_up(width, hours)
   unit = Lever { brick, effect: Wall {}.plus(inverse, moved, width, hours) }
   prove unit.effect.at(brick) == 1
-  prove every at, lever in levers { at == slot or unit.effect.at(lever.brick) == 0 }
   traded = List.filled_by(levers.size, at => {
     if at == slot { unit } else { levers[at].eliminate(unit, width, hours) }
   })

@@ -1,11 +1,10 @@
 // Why each brick was captured, as a chain of equations that a person can check.
 part proofs/reasons
 
-import ./board { Board, Fact, Term }
+import ./board { Fact, Term }
 import ./dial { Hours }
-import ./remainders
 import ./round { Capture, Round, card_captures_its_brick }
-import ./wall { Brick, Wall, Width, on_the_clock }
+import ./wall { Brick, Wall, Width }
 
 // The terms add up to the fact's value, on the clock. A distant step comes from elimination, and
 // any other is one of the triangle's own sums, rearranged.
@@ -51,6 +50,7 @@ pub spec fn is_grounded(chain: [Step], round: Round, turn: Int) -> Bool {
   }
 }
 
+// `below` is the brick under `left` and `right`.
 pub spec fn is_sum_of(below: Brick, left: Brick, right: Brick, width: Width) -> Bool {
   below.is_in(width)
     and left.row + 1 == below.row
@@ -97,6 +97,8 @@ pub fn steps(round: Round, turn: Size) -> List<Step> {
   require turn < round.board.played.size
   claim every step in result { step.finds_a_capture(round, turn) }
   claim is_grounded(result, round, turn) and is_distant_only_if_needed(result, round, turn)
+
+  // No capture is left without a step.
   claim every capture in round.captures {
     if capture.turn == turn and capture.brick != round.board.played[turn].brick {
       finds(result, capture.fact())
@@ -115,6 +117,7 @@ pub fn steps(round: Round, turn: Size) -> List<Step> {
 
   var chain = List<Step>()
   while not waiting.is_empty() {
+    // `known` has exactly what was known when the card was played, and what's been found since.
     invariant every fact in known { was_known(round, turn, fact) or finds(chain, fact) }
     invariant every fact: Fact {
       if was_known(round, turn, fact) or finds(chain, fact) { known.has(fact) }
@@ -186,15 +189,16 @@ pub fn steps_to(round: Round, capture: Capture) -> List<Step> {
   all = steps(round, capture.turn)
   var needed: List<Fact> = [capture.fact()], kept = List<Step>()
   for at, step in reverse all {
-    invariant every later in kept { later.finds_a_capture(round, capture.turn) }
     invariant is_distant_only_if_needed(all[..at] + kept, round, capture.turn)
-    invariant needed.has(capture.fact())
+
+    // The first step that's kept is the one that finds the capture.
     invariant if kept.is_empty() {
       needed == [capture.fact()] and every i in at..all.size { all[i].found != capture.fact() }
     } else {
       kept[kept.size - 1].found == capture.fact()
     }
 
+    // What a kept step uses was known, or is found by a step that's kept or still to be looked at.
     invariant every i, later in kept {
       every term in later.terms {
         was_known(round, capture.turn, term.known)
@@ -203,9 +207,7 @@ pub fn steps_to(round: Round, capture: Capture) -> List<Step> {
       }
     }
 
-    prove all[..at + 1] + kept == all[..at] + ([step] + kept)
     proof fewer_steps_stay_distant(all[..at + 1] + kept, at, round, capture.turn)
-    prove (all[..at + 1] + kept).without(at) == all[..at] + kept
     if not needed.has(step.found) { continue }
     needed += step.terms.map(term => term.known)
     kept.insert(0, step)
@@ -284,13 +286,6 @@ fn by_elimination(found: Fact, round: Round) -> Step {
   }
 
   terms = round.board.formula(found.brick).filter(term => term.times != 0)
-  prove every wall: Wall {
-    terms.sum(term => term.times * wall.at(term.known.brick))
-      == round.board.formula(found.brick).sum(term => term.times * wall.at(term.known.brick))
-  } by {
-    zeros_drop_out(round.board.formula(found.brick), wall)
-  }
-
   Step { found, terms, is_distant: true }
 }
 
@@ -302,11 +297,5 @@ pub proof fn steps_add_up(round: Round, turn: Size, chain: [Step], at: Size) {
     == chain[at].terms.sum(term => term.times * term.known.value).floor_mod(round.board.dial.hours)
 
   example = round.board.example
-  prove every capture in round.captures { example.at(capture.brick) == capture.value }
   prove every term in chain[at].terms { example.at(term.known.brick) == term.known.value }
-  sum_same(
-    chain[at].terms,
-    term => term.times * term.known.value,
-    term => term.times * example.at(term.known.brick),
-  )
 }

@@ -23,9 +23,3 @@ pub proof fn no_early_return(start: Int, times: Int, step: Int, inverse: Int, ho
   multiply_both_sides(times * step, turns * hours, inverse)
   multiply_both_sides(inverse * step, 1 + inverse * step / hours * hours, times)
 }
-
-// Taking one part away from a sum leaves the other.
-pub proof fn difference_undoes_sum(a: Int, b: Int, hours: Int) {
-  require 0 <= a < hours, 0 <= b < hours
-  claim ((a + b) % hours - b).floor_mod(hours) == a
-}

@@ -224,8 +224,6 @@ pub proof fn card_captures_its_brick(round: Round, turn: Size) {
   card = round.board.played[turn]
   no_card_was_forced(round.board, turn)
   captured_exactly_when_forced(round, card.brick, card.value)
-  prove round.board.forces(card.brick, card.value)
-  prove round.board.first_cards_force(turn + 1, card.brick, card.value)
 }
 
 // When the round is over, every brick is captured, and each is the sum of the two above it.

@@ -95,17 +95,13 @@ proof fn trade_fixes_every_brick(
       }
     }
   } by {
-    on_the_clock(a, gone.brick, width, hours)
     gap = (b.at(gone.brick) + hours - a.at(gone.brick)) % hours
     pulled = a.plus(gap, gone.effect, width, hours)
     remainders.gap_closes(a.at(gone.brick), b.at(gone.brick), hours)
-    prove every at, lever in levers { at == slot or a.at(lever.brick) == b.at(lever.brick) }
 
-    prove every at, lever in levers { pulled.at(lever.brick) == b.at(lever.brick) } by {
-      on_the_clock(a, lever.brick, width, hours)
-      prove gone.effect.at(lever.brick) == if at == slot { 1 } else { 0 }
-    }
+    prove every at, lever in levers { pulled.at(lever.brick) == b.at(lever.brick) }
 
+    // So the two agree on all of the old levers' bricks, which fix every brick.
     prove are_alike(pulled, b, width)
 
     // The pulls brought `brick` back to where it started, which takes none at all on a prime clock.
@@ -162,7 +158,6 @@ proof fn levers_give_every_brick(
   prove every at, own in levers { again.at(own.brick) == wall.at(own.brick) } by {
     rebuilt_has_total_effect(levers, wall, own.brick, width, hours)
     sum_differs_at(levers, at, lever => lever.effect.at(own.brick) * wall.at(lever.brick), _ => 0)
-    on_the_clock(wall, own.brick, width, hours)
   }
 }
 
