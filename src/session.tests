@@ -29,6 +29,17 @@ test "a mistake is explained, and costs nothing" {
   expect session.duel == before and session.prompt() == "Red to play."
 }
 
+test "a refusal names the brick that was typed, and the cards of the player who typed it" {
+  var session = small_session(:human, ["a1 1"])
+  expect session.answer("a4 1") == "This triangle has no brick a4."
+  expect session.answer("a2 5") == "You have no 5. Your cards are 0 1 2."
+}
+
+test "help describes this duel's clock" {
+  var session = small_session(:human, [])
+  expect session.answer("help").contains("runs from 0 to 2,\nso 2 + 1 = 0.")
+}
+
 test "two people play a whole duel" {
   var session = small_session(:human, ["a1 1", "a3 2", "a2 0"])
   expect session.prompt().contains("next for round 2")
