@@ -46,25 +46,51 @@ seconds.
 
 ## What's proved
 
-These hold for every width, clock and order of play. The claims are in src/board.stet and
-src/round.stet.
+These hold for every width, clock and order of play.
+
+**The rules** (src/board.stet and src/round.stet)
 
 - A brick is captured exactly when all completions of the triangle give it the same value, and it's
   captured at that value.
 - Any card in hand can be played on any undecided brick, and the triangle can still be finished.
   Any other move is refused, and leaves the round as it was.
-- Each brick is captured once, by the player whose card forced it, and never changes hands. A
-  player's score for the round is the sum of the bricks that they captured.
-- When a round is over, every brick is captured, and the triangle satisfies every sum.
-- The formula that elimination gives for a captured brick follows from the sums. The two triangles
-  that it gives for an undecided brick are both completions, and differ on that brick.
+- Each brick is captured once, on the very turn that it became forced, by the player whose card
+  forced it, and never changes hands. A player's score for the round is the sum of the bricks that
+  they captured.
+- A round starts empty, with the width and the clock that it's given. It's over as soon as every
+  brick is captured, and no sooner. The triangle then satisfies every sum.
+
+**The duel** (src/duel.stet, src/session.stet and src/computer.stet)
+
+- Red opens round 1 and Blue round 2, with the same width, clock and cards. Nobody runs out of cards.
+- The totals start at 0 and carry into round 2. A move adds just what it captured to the mover's
+  total, and the leader is whoever has more.
+- A line that's read as a legal move is played. Any other line leaves the duel as it was, unless
+  it's `next` between the rounds. No line, not even `hint`, changes the computer's random choices.
+- The computer moves only for its own seats, one card at a time, and only as a person could.
+
+**The explanations** (src/reasons.stet and src/explain.stet)
+
+- Every capture, other than a card's own brick, has a chain of equations that ends at it.
+- Each equation follows from the sums, and its values add up on the clock. It uses only the card
+  that made the capture, bricks that were captured before that card, and earlier equations.
+- An equation comes from elimination only if no single sum gives its brick from those.
+- The two triangles for an undecided brick are both completions, and differ on that brick.
+- Working out the answer to `why` always ends, and never panics.
+
+The proofs stop short of the words that are read and printed. They also take a few one-line helpers
+as definitions, such as whose turn it is and which bricks are in the triangle, so tests check those.
 
 ## What's only tested
 
-- The chain of equations in an explanation is true, and uses only what was known at the time. This
-  is compared with a list of all the completions of small triangles.
-- The computer's move is the best at its level, compared with a full search. It goes through the
-  same rules as yours, so its legality is checked on every move.
-- Every prime is accepted as a clock, and nobody runs out of cards.
-- Adding up the two rounds, reading commands, and all that's printed, including the points that are
-  announced for each move.
+- All that's printed. A referee who keeps their own score checks the headings, the announced points,
+  the notices of distant captures, the triangle, the scoreboard and the outcome, in random duels of
+  every width. The equations, elimination tables and drawings that `why` prints are read back and
+  checked, in random rounds of every width. Both use six clocks, from 2 to 97 hours.
+- Elimination waits until single sums give no brick at all, and then takes the shortest formula. An
+  explanation has no equation that it doesn't need.
+- The computer's move is the best at its level, compared with a full search. Each seat looks as far
+  ahead as the table above says, and a hint is the `normal` level's move. That its search ends
+  without a panic isn't proved.
+- Every prime is accepted as a clock, and a hand's values are as varied as the clock allows.
+- Reading commands and options, taking turns between the keyboard and the computer, and exit codes.
