@@ -55,6 +55,12 @@ test "two people play a whole duel" {
   expect session.answer("quit") == "Goodbye." and session.has_quit
 }
 
+test "a stray = between the rounds leaves round 1 on the screen" {
+  var session = small_session(:human, ["a1 1", "a3 2", "a2 0"])
+  expect session.answer("=") == Mistake.nonsense.reply
+  expect session.answer("why a1") == "Red played 1 on a1."
+}
+
 test "the computer moves only for its own side" {
   var session = small_session(each(Seat.easy, Seat.normal, Seat.hard), [])
   expect session.computer_turn() is none
