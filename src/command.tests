@@ -23,4 +23,30 @@ test "anything else isn't a command" {
   expect parse(line) is none
 }
 
+// NOTES.md's ways to write each command, in lower case and with single spaces.
+fn spellings() -> Map<Text, Command> {
+  var found = Map<Text, Command>()
+  for line in ["b2 5", "b2=5", "b2 =5", "b2= 5", "b2 = 5"] { found[line] = :play(fact("b2", 5)) }
+  for line in ["next", ""] { found[line] = :next }
+  for line in ["help", "?"] { found[line] = :help }
+  for line in ["quit", "q", "exit"] { found[line] = :quit }
+  found["why b2"] = :why(named("b2"))
+  found["hint"] = :hint
+  found["board"] = :board
+  found
+}
+
+test "a line with a stray key in it is a command only if it still spells one" {
+  known = spellings()
+  line = each(known.keys())
+  for at in 0..=line.size {
+    for key in 0..128 {
+      // Another digit can make another move.
+      if u8(key).is_digit() { continue }
+      typed = "{line[..at]}{Char(u8(key))}{line[at..]}"
+      expect parse(typed) == known.get(typed.lower_ascii().words().list().join(" "))
+    }
+  }
+}
+
 test "no line makes the parser panic" (line: Text) { _ = parse(line) }
