@@ -7,7 +7,8 @@ pub type Command = play(Fact) | why(Brick) | hint | board | next | help | quit
 
 // Case and extra spaces don't matter, and a move may be written "b2 5" or "b2=5".
 pub fn parse(line: Str) -> Command? {
-  plain = line.lower_ascii().replace("=", " ")
+  plain = line.lower_ascii()
+  if plain.cut('=') is (name, some(number)) { return parse_move(name.trim(), number.trim()) }
   match plain.words().list() {
     ["why", name] => :why(try Brick.from_name(name))
     ["hint"] => :hint
@@ -15,12 +16,11 @@ pub fn parse(line: Str) -> Command? {
     ["next"] | [] => :next
     ["help"] | ["?"] => :help
     ["quit"] | ["q"] | ["exit"] => :quit
-    [name, number] => {
-      :play(Fact {
-        brick: try Brick.from_name(name),
-        value: try Value.of(try number.parse_digits(10)),
-      })
-    }
+    [name, number] => parse_move(name, number)
     else => none
   }
+}
+
+fn parse_move(name: Str, number: Str) -> Command? {
+  :play(Fact { brick: try Brick.from_name(name), value: try Value.of(try number.parse_digits(10)) })
 }
