@@ -30,8 +30,10 @@ status=0
 [ "$status" = 1 ]
 grep -q '^bricks: ' complaint
 if [ -c /dev/full ]; then
-  status=0
-  "$PROGRAM" < /dev/null > /dev/full 2> complaint || status=$?
-  [ "$status" = 1 ]
-  grep -q '^bricks: ' complaint
+  for option in --seed=1 --help; do
+    status=0
+    "$PROGRAM" "$option" < /dev/null > /dev/full 2> complaint || status=$?
+    [ "$status" = 1 ]
+    grep -q '^bricks: ' complaint
+  done
 fi
