@@ -34,17 +34,25 @@ fn converse(edit session: Session) {
   }
 }
 
-fn main() -> u8 {
-  options = cli.read<Options>("bricks") catch e { return cli.report(e) }
+fn run() -> u8 {
+  options = cli.read<Options>("bricks", prints_help: false) catch e {
+    if e.reason is not :help { return cli.report(e) }
+    say(e.help.map(line => line.unquoted()).join("\n"))
+    return 0
+  }
+
   dial = Dial.of(options.hours)
     else return cli.report(cli.invalid("bricks", "--hours has to be a prime, such as 5, 7 or 11"))
 
   seed = options.seed else Random.bytes(8).load_le64(0)
   var session = Session(options.width, dial, options.red, options.blue, seed)
-  converse(edit session) catch e {
-    // A closed pipe, as after `| head`, ends the program quietly, as its signal would.
-    return if e.reason is :closed { 141 } else { io.report(1, "bricks: {e}") }
-  }
-
+  converse(edit session)
   0
+}
+
+fn main() -> u8 {
+  run() catch e {
+    // A closed pipe, as after `| head`, ends the program quietly, as its signal would.
+    if e.reason is :closed { 141 } else { io.report(1, "bricks: {e}") }
+  }
 }

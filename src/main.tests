@@ -16,6 +16,18 @@ test "a setting that can't be played is refused" with scenarios {
   })
 }
 
+test "--help lists the options, and doesn't start a game" with scenarios {
+  with_game(() => {
+    shown = run_command("--help", input: "quit\n")
+    expect shown.exit_code == 0 and shown.stderr == ""
+    expect shown.stdout.starts_with("usage: bricks [options]\n")
+    expect shown.stdout.ends_with("\n  -h, --help\n")
+    for option in ["--width", "--hours", "--red", "--blue", "--seed"] {
+      expect shown.stdout.contains("\n  {option} ")
+    }
+  })
+}
+
 test "the game ends at quit, or when the input does" with scenarios {
   with_game(() => {
     quit = run_command("", input: "quit\nhint\n")
