@@ -27,6 +27,9 @@ pub type Session {
 }
 
 pub fn Session.new(width: Width, dial: Dial, red: Seat, blue: Seat, seed: u64) -> Session {
+  claim result.red == red and result.blue == blue and not result.has_quit
+  claim result.duel.round.board.width == width and result.duel.round.board.dial == dial
+
   var rng = random.new(seed)
   duel = Duel(width, dial, edit rng)
   Session { duel, red, blue, rng }
@@ -38,12 +41,16 @@ pub fn Session.opening(self) -> Text {
 
 fn Session.round_opening(self) -> Text { "{view.round_heading(@duel)}\n{view.position(@duel)}" }
 
+// It's a person's turn, or the round is over.
+pub spec fn Session.awaits_a_line(self) -> Bool {
+  @duel.round.is_over() or (if @duel.round.mover() == :red { @red } else { @blue }) == :human
+}
+
 // Makes a move if it's the computer's turn, and returns none if it isn't.
 pub fn Session.computer_turn(edit self) -> Text? {
-  claim (result is none)
-    == (old @duel.round.is_over()
-      or (if old @duel.round.mover() == :red { @red } else { @blue }) == :human)
+  claim (result is none) == (old self).awaits_a_line()
   claim if result is none { identical(self, old self) }
+  claim @red == old @red and @blue == old @blue and @has_quit == old @has_quit
 
   // It makes one move, which a person could have made.
   claim if result is not none {
@@ -64,8 +71,13 @@ pub fn Session.prompt(self) -> Text {
   "{@duel.round.mover().title} to play."
 }
 
-// Call this only when `computer_turn` has returned none, so that it's a person's turn.
 pub fn Session.answer(edit self, line: Str) -> Text {
+  // Nobody can type a move for the computer's seat.
+  proved require @awaits_a_line()
+
+  // Only `quit` ends the game.
+  claim @has_quit == (old @has_quit or command.parse(line) == :quit)
+
   // No line changes who plays, or how the computer will break its ties.
   claim @red == old @red and @blue == old @blue and identical(@rng, old @rng)
 
