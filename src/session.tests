@@ -215,10 +215,28 @@ fn Referee.outcome(self) -> Text {
   "The duel is a draw, at {red} each."
 }
 
-test "a referee agrees with all that's printed in a duel of any size" (width: Width, seed: u64) {
+// Has the computer move, or else types a move at random. Returns what's printed.
+fn Session.take_turn(edit self, player: Player, seat: Seat, edit rng: random.Rng) -> Text {
+  report = @computer_turn()
+  expect (report is none) == (seat == :human)
+  if report is some(text) { return text }
+
+  expect @prompt() == "{player.title} to play."
+  card = random_move(@duel.round, edit rng)
+  typed = @answer("{card.brick.name()} {card.value}")
+  expect @duel.round.board.played.last() == card
+  typed
+}
+
+test "a referee agrees with all that's printed in a duel of any size" (
+  width: Width,
+  is_computer: [Bool; 2],
+  seed: u64,
+) {
   var rng = random.new(seed)
   dial = random_dial(edit rng)
-  var session = Session(width, dial, :human, :human, seed)
+  seats = is_computer.map(it_is => if it_is { Seat.easy } else { Seat.human })
+  var session = Session(width, dial, seats[0], seats[1], seed)
   dealt = session.duel.round.hand(:red).map(card => Int(card))
   var totals = [0, 0]
   for (number, order) in [(1, [Player.red, :blue]), (2, [Player.blue, :red])] {
@@ -238,15 +256,21 @@ test "a referee agrees with all that's printed in a duel of any size" (width: Wi
 
     for turn in 0..width {
       player = order[turn % 2]
-      expect session.prompt() == "{player.title} to play."
-
-      card = random_move(session.duel.round, edit rng)
+      report = session.take_turn(player, seats[Int(player)], edit rng)
+      card = session.duel.round.board.played[turn]
       known = referee.owners.keys() + [card.brick]
       announced = referee.record(player, card)
       ending = if number == 2 and turn == width - 1 { referee.outcome() } else { "" }
-      expect squeezed(session.answer("{card.brick.name()} {card.value}"))
+      expect squeezed(report)
         == squeezed("{announced} {referee.notice(known)} {referee.position()} {ending}")
+
+      // Questions have to wait while it's the computer's turn.
+      if turn < width - 1 and seats[Int(player.other())] != :human { continue }
       expect squeezed(session.answer("board")) == squeezed(referee.position())
+
+      // explain.tests checks the answer itself.
+      asked = rng.choice(bricks(width)) else panic("no brick")
+      expect session.answer("why {asked.name()}") == explain.why(session.duel.round, asked)
     }
 
     expect session.prompt()
