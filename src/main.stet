@@ -21,6 +21,8 @@ fn say(lines: Str) { io.write_stdout("{lines}\n") }
 
 // Plays until the player quits or the input ends.
 fn converse(edit session: Session) {
+  claim never panics except ["deep recursion"]
+
   var input = io.stdin()
   say(session.opening())
   while not session.has_quit {

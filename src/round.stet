@@ -3,7 +3,7 @@ import ./board {
   Board, Fact, all_cards_force, decided_bricks_stay, history_stays, no_card_was_forced,
 }
 import ./dial { Dial, Value }
-import ./wall { Brick, Width, bricks }
+import ./wall { Brick, Width, bricks, max_width }
 
 pub table Player | title: Str {
   red            | "Red"
@@ -18,6 +18,9 @@ pub fn Player.other(self) -> Player {
 pub data Capture { brick: Brick, value: Value, player: Player, turn: Size }
 
 pub fn Capture.fact(self) -> Fact { Fact { brick: @brick, value: @value } }
+
+// No score is above this, since each cell of a wall is captured at most once.
+pub const max_score = 98 * max_width * max_width
 
 pub type Refusal = no_such_brick | already_captured | card_not_held
 
@@ -99,7 +102,14 @@ pub fn Round.latest_captures(self) -> List<Capture> {
 pub fn Round.score(self, player: Player) -> Int {
   claim result
     == @captures.filter(capture => capture.player == player).sum(capture => capture.value)
+  claim 0 <= result <= max_score
 
+  proof pigeonhole_in_range(
+    @captures,
+    capture => capture.brick.row * max_width + capture.brick.column,
+    0,
+    max_width * max_width,
+  )
   @captures.sum(capture => if capture.player == player { capture.value } else { 0 })
 }
 
