@@ -1,4 +1,6 @@
 // The computer's choice of move. It plays moves out by the real rules, a few cards ahead.
+part proofs/computer
+
 import random
 import ./board { Fact }
 import ./dial { Value }
@@ -17,17 +19,45 @@ const unreachable_lead = max_score + 1
 // A move, and how far ahead it leaves its player at the end of the search.
 data Choice { card: Fact, lead: Int }
 
+// After this card, its player is at least `lead` ahead `depth` cards from now, or when the round
+// ends, however well the opponent plays.
+pub spec fn secures(round: Round, card: Fact, depth: Int, lead: Int) -> Bool {
+  decreases max(depth, 0)
+
+  if round.refusal(card) is not none { return false }
+
+  // `after` never panics and always ends, so this only leaves out running out of memory.
+  if not (after(round, card) returns _) { return false }
+  next = after(round, card)
+  if depth <= 1 or next.is_over() {
+    return next.score(round.mover()) - next.score(round.mover().other()) >= lead
+  }
+
+  every reply: Fact { not secures(next, reply, depth - 1, 1 - lead) }
+}
+
+// No other move secures a lead that this one doesn't.
+pub spec fn is_best(round: Round, card: Fact, depth: Int) -> Bool {
+  every other: Fact {
+    every lead: Int {
+      if secures(round, other, depth, lead) { secures(round, card, depth, lead) }
+    }
+  }
+}
+
 // Returns a move that does best against the best replies. `rng` decides between equals.
 pub fn choose(round: Round, level: Level, edit rng: random.Rng) -> Fact {
   require not round.is_over(), not round.hand(round.mover()).is_empty()
   proved require round.has_spare_cards(0)
-  claim round.refusal(result) is none
+  claim round.refusal(result) is none and is_best(round, result, level.depth)
   claim never panics except ["deep recursion"]
   claim terminates
 
   var cards = legal_moves(round)
   rng.shuffle(edit cards)
-  search(round, cards, level.depth, -unreachable_lead, unreachable_lead).card
+  best = search(round, cards, level.depth, -unreachable_lead, unreachable_lead)
+  proof exact_lead_is_best(round, best, level.depth)
+  best.card
 }
 
 fn legal_moves(round: Round) -> List<Fact> {
@@ -77,18 +107,26 @@ fn greediest_first(round: Round, cards: [Fact]) -> List<Fact> {
 // opponent can hold them to `ceiling`, so the lead is only exact if it's between the two.
 fn search(round: Round, take cards: List<Fact>, depth: Int, floor: Int, ceiling: Int) -> Choice {
   proved require depth >= 1 and round.has_spare_cards(0) and not cards.is_empty()
-  proved require every card in cards { round.refusal(card) is none }
+  proved require every card: Fact { cards.has(card) == (round.refusal(card) is none) }
   proved require -unreachable_lead <= floor < ceiling <= unreachable_lead
   decreases depth
   claim (old cards).has(result.card)
   claim -unreachable_lead < result.lead < unreachable_lead
   claim never panics except ["deep recursion"]
   claim terminates
+  claim if result.lead > floor { secures(round, result.card, depth, result.lead) }
+  claim if result.lead < ceiling {
+    every card: Fact { not secures(round, card, depth, result.lead + 1) }
+  }
 
   mover = round.mover()
   if depth > 1 { cards = greediest_first(round, cards) }
   var best = Choice { card: cards[0], lead: -unreachable_lead }
-  for card in cards {
+  for at, card in cards {
+    invariant best.lead < ceiling
+    invariant if best.lead > floor { secures(round, best.card, depth, best.lead) }
+    invariant every tried in cards[..at] { not secures(round, tried, depth, best.lead + 1) }
+
     next = after(round, card)
     lead = if depth == 1 or next.is_over() {
       next.score(mover) - next.score(mover.other())
@@ -96,6 +134,9 @@ fn search(round: Round, take cards: List<Fact>, depth: Int, floor: Int, ceiling:
       -search(next, legal_moves(next), depth - 1, -ceiling, -max(floor, best.lead)).lead
     }
 
+    prove if lead > max(floor, best.lead) { secures(round, card, depth, lead) }
+    prove if lead < ceiling { not secures(round, card, depth, lead + 1) }
+    proof less_is_secured(round, depth, min(lead, best.lead) + 1, max(lead, best.lead) + 1)
     if lead > best.lead { best = Choice { card, lead } }
     if lead >= ceiling { break }
   }
