@@ -41,9 +41,12 @@ pub fn Session.opening(self) -> Text {
 
 fn Session.round_opening(self) -> Text { "{view.round_heading(@duel)}\n{view.position(@duel)}" }
 
-// It's a person's turn, or the round is over.
+pub spec fn Session.seat_to_move(self) -> Seat {
+  if @duel.round.mover() == :red { @red } else { @blue }
+}
+
 pub spec fn Session.awaits_a_line(self) -> Bool {
-  @duel.round.is_over() or (if @duel.round.mover() == :red { @red } else { @blue }) == :human
+  @duel.round.is_over() or @seat_to_move() == :human
 }
 
 // Makes a move if it's the computer's turn, and returns none if it isn't.
@@ -52,10 +55,12 @@ pub fn Session.computer_turn(edit self) -> Text? {
   claim if result is none { identical(self, old self) }
   claim @red == old @red and @blue == old @blue and @has_quit == old @has_quit
 
-  // It makes one move, which a person could have made.
+  // It makes one move, which a person could have made, and which is the best at that seat's level.
   claim if result is not none {
     @duel.round.board.played.last() is some(card)
       and (old @duel).round.refusal(card) is none
+      and (old self).seat_to_move().level is some(level)
+      and computer.is_best((old @duel).round, card, level.depth)
       and @duel.round.board.played == (old @duel).round.board.played + [card]
   }
 
@@ -132,6 +137,8 @@ fn no_such_brick(brick: Brick) -> Text { "This triangle has no brick {brick.name
 
 // A hint has its own generator, so asking for one doesn't change how the computer plays.
 fn Session.hint(self) -> Text {
+  claim before computer.choose(round, level, _) { round == @duel.round and level == :normal }
+
   var rng = random.new(0)
   card = computer.choose(@duel.round, :normal, edit rng)
   "Try {card.brick.name()} {card.value}."
