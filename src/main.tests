@@ -47,6 +47,14 @@ test "a seed repeats a duel" with scenarios {
   })
 }
 
+test "without a seed, each game gets a deal of its own" with scenarios {
+  with_game(() => {
+    // Nobody moves, so only the cards can differ, and there are millions of hands.
+    openings = List.filled_by(3, _ => run_command("--width 9 --hours 97", input: "").stdout)
+    expect Set.of(openings).size == 3
+  })
+}
+
 test "a reader that goes away ends the game with 141" with scenarios {
   with_game(() => {
     process = start_command("")
