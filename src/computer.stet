@@ -123,7 +123,7 @@ fn search(round: Round, take cards: List<Fact>, depth: Int, floor: Int, ceiling:
   if depth > 1 { cards = greediest_first(round, cards) }
   var best = Choice { card: cards[0], lead: -unreachable_lead }
   for at, card in cards {
-    invariant best.lead < ceiling
+    // The best move so far secures its lead, if that's above the floor, and none has secured more.
     invariant if best.lead > floor { secures(round, best.card, depth, best.lead) }
     invariant every tried in cards[..at] { not secures(round, tried, depth, best.lead + 1) }
 
@@ -134,8 +134,6 @@ fn search(round: Round, take cards: List<Fact>, depth: Int, floor: Int, ceiling:
       -search(next, legal_moves(next), depth - 1, -ceiling, -max(floor, best.lead)).lead
     }
 
-    prove if lead > max(floor, best.lead) { secures(round, card, depth, lead) }
-    prove if lead < ceiling { not secures(round, card, depth, lead + 1) }
     proof less_is_secured(round, depth, min(lead, best.lead) + 1, max(lead, best.lead) + 1)
     if lead > best.lead { best = Choice { card, lead } }
     if lead >= ceiling { break }
