@@ -6,10 +6,15 @@
 - It doesn't say whether the brick that a card is played on scores. Its value becomes forced, so it
   does.
 - It doesn't say how long a duel is. A triangle that's N bricks wide always takes N cards, and whoever
-  plays the last one nearly always wins the round. So a duel is two rounds with the same cards, each
-  player opens one, and the higher total wins.
+  plays the last one nearly always wins the round, except at width 2, where the opener can force a
+  tie. So a duel is two rounds with the same cards, each player opens one, and the higher total
+  wins.
 - It gives no sizes. The width is at most 9 and the clock at most 97 hours, so that a brick's name and
   its value each take two characters.
+- It doesn't say how wide the terminal is. On wide triangles with large clocks, an equation from
+  `why` can take over 100 columns, and the terminal has to wrap it. It could be broken at 80.
+- It doesn't say how long a typed line may be. Any length is read, in up to about ten times its size
+  of memory, so endless input with no newline uses it all. Long lines could be refused.
 
 ## Rules that must always hold
 1. A brick is captured exactly when all completions of the triangle give it the same value.
@@ -31,6 +36,6 @@
 - A hint is the move that the `normal` level would make. It's free, and doesn't change how the
   computer plays.
 - Commands ignore case and extra spaces. `b2=5` is a move too, `?` is `help`, and `q` and `exit` are
-  `quit`.
+  `quit`. A line with an `=` anywhere else isn't a command.
 - Quitting, or the end of the input, exits with 0. A bad option exits with 2, a closed output pipe
   with 141, and any other failure to read or write with 1.

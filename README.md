@@ -67,7 +67,13 @@ These hold for every width, clock and order of play.
   total, and the leader is whoever has more.
 - A line that's read as a legal move is played. Any other line leaves the duel as it was, unless
   it's `next` between the rounds. No line, not even `hint`, changes the computer's random choices.
-- The computer moves only for its own seats, one card at a time, and only as a person could.
+- No line ends the game, unless it's read as `quit`.
+- The computer moves only for its own seats, one card at a time, and only as a person could. No
+  line is answered on its turn, and no seat changes hands.
+- Its search always ends, and its move is the best at its seat's level: as far ahead as that level
+  looks, no other move is sure of a larger lead in the round.
+- Once the cards are dealt, no line and no move makes the game panic. That leaves out running out
+  of memory or stack.
 
 **The explanations** (src/reasons.stet and src/explain.stet)
 
@@ -85,12 +91,12 @@ as definitions, such as whose turn it is and which bricks are in the triangle, s
 
 - All that's printed. A referee who keeps their own score checks the headings, the announced points,
   the notices of distant captures, the triangle, the scoreboard and the outcome, in random duels of
-  every width. The equations, elimination tables and drawings that `why` prints are read back and
-  checked, in random rounds of every width. Both use six clocks, from 2 to 97 hours.
+  every width, with a person or the computer in each seat. The equations, elimination tables and
+  drawings that `why` prints are read back and checked, in random rounds of every width. Both use
+  six clocks, from 2 to 97 hours.
 - Elimination waits until single sums give no brick at all, and then takes the shortest formula. An
   explanation has no equation that it doesn't need.
-- The computer's move is the best at its level, compared with a full search. Each seat looks as far
-  ahead as the table above says, and a hint is the `normal` level's move. That its search ends
-  without a panic isn't proved.
-- Every prime is accepted as a clock, and a hand's values are as varied as the clock allows.
-- Reading commands and options, taking turns between the keyboard and the computer, and exit codes.
+- Each level looks as far ahead as the table above says, and a hint is the `normal` level's move.
+- Every prime is accepted as a clock, and a hand's values are as varied as the clock allows. Games
+  without a seed are dealt differently.
+- Reading commands and options, and exit codes.
