@@ -1,20 +1,7 @@
 # Notes
 
 ## Open questions about the spec
-- It doesn't say how cards are dealt. Both players get the same cards, face up, so a deal favors
-  neither.
-- It doesn't say whether the brick that a card is played on scores. Its value becomes forced, so it
-  does.
-- It doesn't say how long a duel is. A triangle that's N bricks wide always takes N cards, and whoever
-  plays the last one nearly always wins the round, except at width 2, where the opener can force a
-  tie. So a duel is two rounds with the same cards, each player opens one, and the higher total
-  wins.
-- It gives no sizes. The width is at most 9 and the clock at most 97 hours, so that a brick's name and
-  its value each take two characters.
-- It doesn't say how wide the terminal is. On wide triangles with large clocks, an equation from
-  `why` can take over 100 columns, and the terminal has to wrap it. It could be broken at 80.
-- It doesn't say how long a typed line may be. Any length is read, in up to about ten times its size
-  of memory, so endless input with no newline uses it all. Long lines could be refused.
+None.
 
 ## Rules that must always hold
 1. A brick is captured exactly when all completions of the triangle give it the same value.
@@ -24,18 +11,51 @@
 5. A move that's refused costs me nothing: no card, no points and not my turn.
 6. What the computer says to explain a capture is true, and uses only what was known at the time.
 7. The computer plays by the same rules as I do.
+8. After an undo, everything goes on exactly as if those moves had never been played: hands,
+   captures, scores, explanations, hints, the review, and the computer's replies to the same cards,
+   with or without a seed.
+9. `try` and `review` change nothing, not even the computer's choices, and a tried move captures
+   just what playing it would.
+10. A review's verdicts are exact: nothing beats a `Best.`, and a better move is legal and better by
+    just that much.
 
 ## Other rules
-- Red opens round 1, and Blue round 2. Equal totals are a draw.
+- A duel is two rounds with the same cards. Red opens round 1, and Blue round 2. The higher total
+  wins, and equal totals are a draw.
+- Both players get the same cards, face up.
+- The brick that a card is played on scores, like any other that the card forces.
+- The width is at most 9 and the clock at most 97 hours, so that a brick's name and its value each
+  take two characters.
 - A hand has one card more than the opener needs, and there's no drawing. Its values are all
   different, unless the clock has too few. 0 is a card like any other.
 - An explanation uses single sums for as long as they give anything, and then elimination, for the
   brick with the shortest formula. A move that needs elimination is pointed out when it's played.
+- A long equation isn't broken to fit the terminal, even if it takes over 100 columns.
 - `why` is about the round on the screen, so the game waits after each round. An empty line counts as
   `next`.
 - A hint is the move that the `normal` level would make. It's free, and doesn't change how the
   computer plays.
-- Commands ignore case and extra spaces. `b2=5` is a move too, `?` is `help`, and `q` and `exit` are
-  `quit`. A line with an `=` anywhere else isn't a command.
+- Moves are numbered from 1, through both rounds. Where moves tie, `try` and `review` name the first
+  brick in reading order, and then the lowest card.
+- `try` lists the forced bricks as a move's report does, with no notice of distant captures. The
+  richest answer is the reply that scores the most at once, and a move that would end the round has
+  none. An illegal try gets the refusal that the move would.
+- `review` judges a move only if at most three more can follow it in its round, played or not. Its
+  worth is its player's lead in that round at the round's end, if both play perfectly after it. It's
+  `Best.` if no legal move was worth more. Otherwise the review gives the difference, and the move
+  worth the most.
+- A review lists a round only if it has a move. It ends with the costliest move of each player who
+  has one that wasn't best, Red first: their largest difference, and the earliest of equals.
+- A review takes under ten seconds on the largest triangle.
+- `undo 3` takes back move 3 and all after it, and plain `undo` does so for the latest move that a
+  person made. It's then that person's turn. It works between the rounds and after the duel.
+- Going back into round 1 discards round 2, and `next` is needed again. Going back to round 2's
+  first move stays in round 2.
+- An undo is refused, and changes nothing, if the move hasn't been played or was the computer's, or
+  for plain `undo`, if no person's move stands. Its number has one or two digits, or the line isn't
+  a command.
+- Commands ignore case and extra spaces. `b2=5` is a move too, even after `try`, `?` is `help`, and
+  `q` and `exit` are `quit`. A line with an `=` anywhere else isn't a command.
+- A typed line may be of any length.
 - Quitting, or the end of the input, exits with 0. A bad option exits with 2, a closed output pipe
   with 141, and any other failure to read or write with 1.
