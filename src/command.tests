@@ -1,6 +1,7 @@
 import ./helpers { fact, named }
 
 expect parse(each("b2 5", "  B2   5 ", "b2=5", "b2 = 05", "b2\t5")) == :play(fact("b2", 5))
+expect parse(each("try b2 5", " TRY  b2=5", "try\tb2 = 05")) == :try_out(fact("b2", 5))
 expect parse("Why C3") == :why(named("c3"))
 expect parse(each("quit", "Q", "exit")) == :quit
 expect parse(each("help", "?")) == :help
@@ -19,6 +20,13 @@ test "anything else isn't a command" {
     "hint me",
     "why",
     "why not",
+    "try",
+    "try b2",
+    "try b2 99",
+    "try b2 5 5",
+    "try try b2 5",
+    "try hint",
+    "why b2 5",
   )
   expect parse(line) is none
 }
@@ -26,7 +34,11 @@ test "anything else isn't a command" {
 // NOTES.md's ways to write each command, in lower case and with single spaces.
 fn spellings() -> Map<Text, Command> {
   var found = Map<Text, Command>()
-  for line in ["b2 5", "b2=5", "b2 =5", "b2= 5", "b2 = 5"] { found[line] = :play(fact("b2", 5)) }
+  for line in ["b2 5", "b2=5", "b2 =5", "b2= 5", "b2 = 5"] {
+    found[line] = :play(fact("b2", 5))
+    found["try {line}"] = :try_out(fact("b2", 5))
+  }
+
   for line in ["next", ""] { found[line] = :next }
   for line in ["help", "?"] { found[line] = :help }
   for line in ["quit", "q", "exit"] { found[line] = :quit }

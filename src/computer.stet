@@ -60,7 +60,8 @@ pub fn choose(round: Round, level: Level, edit rng: random.Rng) -> Fact {
   best.card
 }
 
-fn legal_moves(round: Round) -> List<Fact> {
+// Lists the moves by brick, in reading order, and then from the lowest card up.
+pub fn legal_moves(round: Round) -> List<Fact> {
   // The computer considers the very moves that a person may make.
   claim every card: Fact { result.has(card) == (round.refusal(card) is none) }
   claim if round.has_spare_cards(0) and not round.is_over() { not result.is_empty() }
@@ -82,7 +83,7 @@ fn legal_moves(round: Round) -> List<Fact> {
   moves
 }
 
-fn after(round: Round, card: Fact) -> Round {
+pub fn after(round: Round, card: Fact) -> Round {
   proved require round.refusal(card) is none
   claim never panics
   claim terminates

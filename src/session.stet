@@ -98,8 +98,9 @@ pub fn Session.answer(edit self, line: Str) -> Text {
     else return "Type a move such as `a1 3`, a question such as `why a1`, or help."
 
   match typed {
-    :play(_) | :hint if @duel.round.is_over() => "Every brick has been captured."
+    :play(_) | :try_out(_) | :hint if @duel.round.is_over() => "Every brick has been captured."
     :play(card) => @play(card) catch reason { @refusal_text(reason, card) }
+    :try_out(card) => @try_out(card)
     :why(brick) if not brick.is_in(@duel.round.board.width) => no_such_brick(brick)
     :why(brick) => explain.why(@duel.round, brick)
     :hint => @hint()
@@ -120,6 +121,11 @@ fn Session.play(edit self, card: Fact) -> Text {
   report.push(view.position(@duel))
   if @duel.is_over() { report.push(view.outcome(@duel)) }
   report.join("\n")
+}
+
+fn Session.try_out(self, card: Fact) -> Text {
+  if @duel.round.refusal(card) is some(reason) { return @refusal_text(reason, card) }
+  view.tried_move(@duel.round, card)
 }
 
 fn Session.refusal_text(self, reason: Refusal, card: Fact) -> Text {

@@ -29,6 +29,12 @@ test "a mistake is explained, and costs nothing" {
   expect session.duel == before and session.prompt() == "Red to play."
 }
 
+test "an illegal try gets the refusal that the move would" {
+  mistake = each(Mistake.outside, :taken, :spent, :too_high, :nonsense)
+  var session = small_session(:human, ["a1 1", "a3 2"])
+  expect session.answer("try {mistake.line}") == mistake.reply
+}
+
 test "a refusal names the brick that was typed, and the cards of the player who typed it" {
   var session = small_session(:human, ["a1 1"])
   expect session.answer("a4 1") == "This triangle has no brick a4."
@@ -43,7 +49,7 @@ test "help describes this duel's clock" {
 test "two people play a whole duel" {
   var session = small_session(:human, ["a1 1", "a3 2", "a2 0"])
   expect session.prompt().contains("next for round 2")
-  expect session.answer(each("a1 2", "hint")) == "Every brick has been captured."
+  expect session.answer(each("a1 2", "try a1 2", "hint")) == "Every brick has been captured."
   expect session.answer("next").starts_with("Round 2 of 2 takes 3 cards. Blue plays the first")
 
   (reply, outcome) =
@@ -107,12 +113,13 @@ test "a hint can be played as it's written" {
   expect session.answer(hint.trim_prefix("Try ").trim_suffix(".")).starts_with("Blue plays")
 }
 
-type Typed = move(u8, u8) | why(u8) | word(u8) | anything(Text)
+type Typed = move(u8, u8) | try_out(u8, u8) | why(u8) | word(u8) | anything(Text)
 
 fn Typed.line(self) -> Text {
   words = ["hint", "board", "next", "help"]
   match self {
     :move(place, number) => "{bricks(4)[place % 10].name()} {number % 4}"
+    :try_out(place, number) => "try {Typed.move(place, number).line()}"
     :why(place) => "why {bricks(4)[place % 10].name()}"
     :word(at) => words[Int(at) % words.size]
     :anything(text) => text
@@ -153,6 +160,21 @@ test "a move that needs elimination is pointed out, and the totals carry into ro
       (Blue)  2 points     cards: 0 1 2
 
     """
+}
+
+test "a try lists the forced bricks with no notice, and names no answer to a round's last card" {
+  var session = small_session(:human, ["a1 1"])
+
+  // b2 2 would score 4 too, but a3 comes first.
+  expect session.answer("try a2 1") == """
+    Blue would play 1 on a2 for 3 points.
+      It forces b1=2
+      Red's richest answer is a3 2, for 4 points.
+    """
+
+  _ = session.answer("a3 2")
+  expect session.answer("try c1 2")
+    == "Red would play 2 on c1 for 5 points.\n  It forces a2=1 b1=2 b2=0"
 }
 
 // Someone who watches a duel and keeps their own score. They rely on Board for what's decided, and
@@ -196,6 +218,28 @@ fn Referee.record(edit self, player: Player, card: Fact) -> Text {
   @totals[Int(player)] += points
   headline = "{player.title} plays {card.value} on {card.brick.name()} for {points_text(points)}."
   if forced.is_empty() { headline } else { "{headline} It forces{forced}" }
+}
+
+// Returns what a try has to say. It plays every answer, and keeps the first of the richest.
+fn Referee.trial(self, player: Player, card: Fact) -> Text {
+  var tried = copy self
+  report = tried.record(player, card).replace(" plays ", " would play ")
+  opponent = player.other()
+  var most = -1, answer = ""
+  for brick in bricks(@board.width).filter(brick => not tried.owners.has(brick)) {
+    for value in tried.hands[Int(opponent)].sorted() {
+      var answered = copy tried
+      _ = answered.record(opponent, Fact { brick, value })
+      points = answered.totals[Int(opponent)] - tried.totals[Int(opponent)]
+      if points > most {
+        most = points
+        answer =
+          " {opponent.title}'s richest answer is {brick.name()} {value}, for {points_text(points)}."
+      }
+    }
+  }
+
+  report + answer
 }
 
 // Returns the notice that's due if single sums don't lead from these bricks to all the decided
@@ -256,6 +300,12 @@ test "a referee agrees with all that's printed in a duel of any size" (
 
     for turn in 0..width {
       player = order[turn % 2]
+      if seats[Int(player)] == :human {
+        tried = random_move(session.duel.round, edit rng)
+        expect squeezed(session.answer("try {tried.brick.name()} {tried.value}"))
+          == referee.trial(player, tried)
+      }
+
       report = session.take_turn(player, seats[Int(player)], edit rng)
       card = session.duel.round.board.played[turn]
       known = referee.owners.keys() + [card.brick]

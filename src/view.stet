@@ -1,7 +1,10 @@
 // How the game looks. Each function returns whole lines, with no newline after the last.
+import ./board { Fact }
+import ./computer
 import ./dial { Hours, Value }
 import ./duel { Duel }
 import ./round { Player, Round }
+import ./study
 import ./wall { Brick, Width }
 
 pub fn help(hours: Hours) -> Text {
@@ -14,12 +17,14 @@ pub fn help(hours: Hours) -> Text {
     and every other brick that can now be worked out, and score their values.
     The higher total after two rounds wins.
 
-      a2 1     play your 1 on brick a2
-      why a2   explain how a2 was captured, or why it hasn't been
-      hint     suggest a move
-      board    draw the triangle again
-      help     show this
-      quit     leave
+      a2 1       play your 1 on brick a2
+      try a2 1   show what that would capture, and the richest answer
+      why a2     explain how a2 was captured, or why it hasn't been
+      hint       suggest a move
+      board      draw the triangle again
+      next       start round 2
+      help       show this
+      quit       leave
     """
 }
 
@@ -56,8 +61,8 @@ pub fn cards(hand: [Value]) -> Text { hand.map(card => "{card}").join(" ") }
 
 fn standing(duel: Duel, player: Player) -> Text {
   name = marked(player, player.title).pad_end(6)
-  points = duel.total(player).with_noun("point", "points").pad_end(12)
-  "  {name}  {points} cards: {cards(duel.round.hand(player))}"
+  total = points(duel.total(player)).pad_end(12)
+  "  {name}  {total} cards: {cards(duel.round.hand(player))}"
 }
 
 // The triangle, and each player's points so far and cards.
@@ -75,18 +80,40 @@ pub fn round_heading(duel: Duel) -> Text {
 }
 
 // Says what the latest card captured.
-pub fn last_move(round: Round) -> Text {
+pub fn last_move(round: Round) -> Text { "{headline(round, "plays")}{forced_bricks(round)}" }
+
+// Says what a card would capture, and which answer would then score the most.
+pub fn tried_move(round: Round, card: Fact) -> Text {
+  proved require round.refusal(card) is none and round.has_spare_cards(0)
+
+  next = computer.after(round, card)
+  report = "{headline(next, "would play")}{forced_bricks(next)}"
+  if next.is_over() { return report }
+  reply = study.richest_move(next)
+  gain = points(study.points(next, reply))
+  "{report}\n  {next.mover().title}'s richest answer is {as_typed(reply)}, for {gain}."
+}
+
+fn points(count: Int) -> Text { count.with_noun("point", "points") }
+
+fn as_typed(card: Fact) -> Text { "{card.brick.name()} {card.value}" }
+
+fn headline(round: Round, verb: Str) -> Text {
   card = round.board.played.last() else panic("a card has been played")
-  taken = round.latest_captures()
-  points = taken.sum(capture => capture.value).with_noun("point", "points")
-  headline = "{round.mover().other().title} plays {card.value} on {card.brick.name()} for {points}."
-  others = taken.filter(capture => capture.brick != card.brick)
-  if others.is_empty() { return headline }
+  gain = points(round.latest_captures().sum(capture => capture.value))
+  "{round.mover().other().title} {verb} {card.value} on {card.brick.name()} for {gain}."
+}
+
+// The lines that follow a headline, if its card forced any brick but its own.
+fn forced_bricks(round: Round) -> Text {
+  card = round.board.played.last() else panic("a card has been played")
+  others = round.latest_captures().filter(capture => capture.brick != card.brick)
+  if others.is_empty() { return "" }
   lines = others
     .map(capture => "{capture.brick.name()}={capture.value}")
     .chunks(10)
     .map(line => line.join(" "))
-  "{headline}\n  It forces {lines.join("\n            ")}"
+  "\n  It forces {lines.join("\n            ")}"
 }
 
 pub fn outcome(duel: Duel) -> Text {
