@@ -3,7 +3,18 @@ import ./board { Fact }
 import ./dial { Value }
 import ./wall { Brick }
 
-pub type Command = play(Fact) | try_out(Fact) | why(Brick) | hint | board | next | help | quit
+pub type MoveNumber = Int where 0 <= it <= 99
+
+pub type Command =
+  | play(Fact)
+  | try_out(Fact)
+  | why(Brick)
+  | hint
+  | undo(MoveNumber?)
+  | board
+  | next
+  | help
+  | quit
 
 // Case and extra spaces don't matter, and a move may be written "b2 5" or "b2=5".
 pub fn parse(line: Str) -> Command? {
@@ -16,6 +27,8 @@ pub fn parse(line: Str) -> Command? {
   match words {
     ["why", name] => :why(try Brick.from_name(name))
     ["hint"] => :hint
+    ["undo"] => :undo(none)
+    ["undo", digits] if digits.size <= 2 => :undo(try MoveNumber.of(try digits.parse_digits(10)))
     ["board"] => :board
     ["next"] | [] => :next
     ["help"] | ["?"] => :help

@@ -2,6 +2,8 @@ import ./helpers { fact, named }
 
 expect parse(each("b2 5", "  B2   5 ", "b2=5", "b2 = 05", "b2\t5")) == :play(fact("b2", 5))
 expect parse(each("try b2 5", " TRY  b2=5", "try\tb2 = 05")) == :try_out(fact("b2", 5))
+expect parse(each("undo 3", " UNDO  03 ")) == :undo(3) and parse("Undo") == :undo(none)
+expect parse("undo 00") == :undo(0) and parse("undo 99") == :undo(99)
 expect parse("Why C3") == :why(named("c3"))
 expect parse(each("quit", "Q", "exit")) == :quit
 expect parse(each("help", "?")) == :help
@@ -27,6 +29,11 @@ test "anything else isn't a command" {
     "try try b2 5",
     "try hint",
     "why b2 5",
+    "undo 100",
+    "undo 003",
+    "undo -1",
+    "undo a1",
+    "undo 1 2",
   )
   expect parse(line) is none
 }
@@ -44,6 +51,8 @@ fn spellings() -> Map<Text, Command> {
   for line in ["quit", "q", "exit"] { found[line] = :quit }
   found["why b2"] = :why(named("b2"))
   found["hint"] = :hint
+  found["undo"] = :undo(none)
+  found["undo 3"] = :undo(3)
   found["board"] = :board
   found
 }

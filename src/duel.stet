@@ -67,6 +67,10 @@ pub fn Duel.play(edit self, card: Fact) {
   @round.play(card)
 }
 
+pub fn Duel.round_number(self) -> Int {
+  if @first_round is none { 1 } else { 2 }
+}
+
 pub fn Duel.is_between_rounds(self) -> Bool { @round.is_over() and @first_round is none }
 
 pub fn Duel.is_over(self) -> Bool { @round.is_over() and @first_round is not none }

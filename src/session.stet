@@ -1,7 +1,7 @@
 // A duel as a conversation: each line that's typed gets some lines in reply.
 import random
 import ./board { Fact }
-import ./command
+import ./command { Command, MoveNumber }
 import ./computer { Level }
 import ./dial { Dial }
 import ./duel { Duel }
@@ -18,8 +18,12 @@ pub table Seat | level: Level? {
   hard         | :hard
 }
 
+// A card that was played, and all that has to be put back to undo it.
+data Move { card: Fact, before: Duel, rng: random.Rng }
+
 pub type Session {
   duel: Duel,
+  moves: List<Move> = [],  // These run through both rounds, so move 1 is at 0.
   red: Seat,
   blue: Seat,
   rng: random.Rng,
@@ -41,12 +45,30 @@ pub fn Session.opening(self) -> Text {
 
 fn Session.round_opening(self) -> Text { "{view.round_heading(@duel)}\n{view.position(@duel)}" }
 
+fn Session.mover_seat(self, duel: Duel) -> Seat {
+  if duel.round.mover() == :red { @red } else { @blue }
+}
+
 pub spec fn Session.seat_to_move(self) -> Seat {
   if @duel.round.mover() == :red { @red } else { @blue }
 }
 
 pub spec fn Session.awaits_a_line(self) -> Bool {
   @duel.round.is_over() or @seat_to_move() == :human
+}
+
+spec fn Session.is_by_a_person(self, move: Move) -> Bool {
+  (if move.before.round.mover() == :red { @red } else { @blue }) == :human
+}
+
+// The position of the first move that a command takes back, or none if it takes back nothing.
+spec fn Session.undone_by(self, typed: Command?) -> Int? {
+  match typed {
+    some(:undo(none)) => @moves.find_last_where(move => @is_by_a_person(move))
+    some(:undo(some(number)))
+      if 1 <= number <= @moves.size and @is_by_a_person(@moves[number - 1]) => number - 1
+    else => none
+  }
 }
 
 // Makes a move if it's the computer's turn, and returns none if it isn't.
@@ -65,8 +87,7 @@ pub fn Session.computer_turn(edit self) -> Text? {
   }
 
   if @duel.round.is_over() { return none }
-  seat = if @duel.round.mover() == :red { @red } else { @blue }
-  card = computer.choose(@duel.round, try seat.level, edit @rng)
+  card = computer.choose(@duel.round, try @mover_seat(@duel).level, edit @rng)
   @play(card) catch _ { panic("the computer only chooses legal moves") }
 }
 
@@ -83,15 +104,20 @@ pub fn Session.answer(edit self, line: Str) -> Text {
   // Only `quit` ends the game.
   claim @has_quit == (old @has_quit or command.parse(line) == :quit)
 
-  // No line changes who plays, or how the computer will break its ties.
-  claim @red == old @red and @blue == old @blue and identical(@rng, old @rng)
+  // No line changes who plays, and only an undo changes how the computer will break its ties.
+  claim @red == old @red and @blue == old @blue
+  claim if (old self).undone_by(command.parse(line)) is none { identical(@rng, old @rng) }
 
-  // A legal move is always played. Any other line costs nothing, though `next` starts round 2.
+  // A legal move is always played, and so is an undo of a person's move. Any other line costs
+  // nothing, though `next` starts round 2.
   claim match command.parse(line) {
     some(:play(card)) if (old @duel).round.refusal(card) is none =>
       @duel.round.board.played == (old @duel).round.board.played + [card]
     some(:next) if (old @duel).is_between_rounds() => @duel.first_round == (old @duel).round
-    else => identical(@duel, old @duel)
+    typed if (old self).undone_by(typed) is some(at) => identical(@duel, (old @moves)[at].before)
+      and identical(@rng, (old @moves)[at].rng)
+      and identical(@moves, (old @moves)[..at])
+    else => identical(@duel, old @duel) and identical(@moves, old @moves)
   }
 
   typed = command.parse(line)
@@ -104,6 +130,7 @@ pub fn Session.answer(edit self, line: Str) -> Text {
     :why(brick) if not brick.is_in(@duel.round.board.width) => no_such_brick(brick)
     :why(brick) => explain.why(@duel.round, brick)
     :hint => @hint()
+    :undo(number) => @undo(number)
     :board => view.position(@duel)
     :next => @next_round()
     :help => view.help(@duel.round.board.dial.hours)
@@ -115,7 +142,9 @@ pub fn Session.answer(edit self, line: Str) -> Text {
 }
 
 fn Session.play(edit self, card: Fact) -> Text {
+  move = Move { card, before: @duel, rng: @rng }
   @duel.play(card)
+  @moves.push(move)
   var report: List<Text> = [view.last_move(@duel.round)]
   if explain.distant_notice(@duel.round) is some(notice) { report.push(notice) }
   report.push(view.position(@duel))
@@ -148,6 +177,19 @@ fn Session.hint(self) -> Text {
   var rng = random.new(0)
   card = computer.choose(@duel.round, :normal, edit rng)
   "Try {card.brick.name()} {card.value}."
+}
+
+// Takes back a person's move and all after it. With no number, that's the latest of them.
+fn Session.undo(edit self, number: MoveNumber?) -> Text {
+  latest = @moves.find_last_where(move => @mover_seat(move.before) == :human)
+  wanted = number else latest.map(at => at + 1) else return "There's no move to take back."
+  move = @moves.get(wanted - 1) else return "Move {wanted} hasn't been played."
+  if @mover_seat(move.before) != :human { return "Move {wanted} was the computer's." }
+
+  @duel = move.before
+  @rng = move.rng
+  @moves.truncate(wanted - 1)
+  "Back to move {wanted}, in round {@duel.round_number()}.\n{view.position(@duel)}"
 }
 
 fn Session.next_round(edit self) -> Text {

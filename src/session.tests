@@ -18,6 +18,8 @@ table Mistake | line: Str | reply: Str {
   too_high    | "a2 3"    | "You have no 3. Your cards are 0 2."
   unknown     | "why d1"  | "This triangle has no brick d1."
   early       | "next"    | "This round isn't over yet."
+  unplayed    | "undo 3"  | "Move 3 hasn't been played."
+  zero        | "undo 00" | "Move 0 hasn't been played."
   nonsense    | "a2 x"    | "Type a move such as `a1 3`, a question such as `why a1`, or help."
 }
 
@@ -113,14 +115,15 @@ test "a hint can be played as it's written" {
   expect session.answer(hint.trim_prefix("Try ").trim_suffix(".")).starts_with("Blue plays")
 }
 
-type Typed = move(u8, u8) | try_out(u8, u8) | why(u8) | word(u8) | anything(Text)
+type Typed = move(u8, u8) | try_out(u8, u8) | why(u8) | undo(u8) | word(u8) | anything(Text)
 
 fn Typed.line(self) -> Text {
-  words = ["hint", "board", "next", "help"]
+  words = ["hint", "undo", "board", "next", "help"]
   match self {
     :move(place, number) => "{bricks(4)[place % 10].name()} {number % 4}"
     :try_out(place, number) => "try {Typed.move(place, number).line()}"
     :why(place) => "why {bricks(4)[place % 10].name()}"
+    :undo(number) => "undo {number % 8}"
     :word(at) => words[Int(at) % words.size]
     :anything(text) => text
   }
@@ -326,5 +329,110 @@ test "a referee agrees with all that's printed in a duel of any size" (
     expect session.prompt()
       .ends_with(if number == 1 { "next for round 2." } else { "quit to leave." })
     totals = referee.totals
+  }
+}
+
+// Types a line, and returns all that's printed up to and including the next prompt.
+fn Session.exchange(edit self, line: Str) -> Text {
+  var printed = @answer(line)
+  while @computer_turn() is some(report) { printed.add(report) }
+  printed + @prompt()
+}
+
+test "the computer's move can't be taken back by itself" {
+  var session = small_session(:easy, [])
+  expect session.answer("undo") == "There's no move to take back."
+
+  _ = session.exchange("a1 1")
+  before = session.duel
+  expect session.answer("undo 2") == "Move 2 was the computer's." and session.duel == before
+}
+
+test "going back to round 2's first move stays in it, and going further discards it" {
+  var session = small_session(:human, ["a1 1", "a3 2", "a2 0", "next", "a1 2", "a2 0", "a3 1"])
+  expect session.answer("undo").starts_with("Back to move 6, in round 2.\n")
+  expect session.answer("undo 4").starts_with("Back to move 4, in round 2.\n")
+  expect session.prompt() == "Blue to play."
+  expect session.answer("undo").starts_with("Back to move 3, in round 1.\n")
+
+  _ = session.answer("a2 0")
+  expect session.prompt().contains("next for round 2")
+}
+
+// A line that took the duel forward, with the move's number if it was a move.
+data Kept { line: Text, number: Int? }
+
+// Plays just these lines, in a session that never takes anything back.
+fn replayed(start: Session, kept: [Kept]) -> Session {
+  var session = copy start
+  for step in kept { _ = session.exchange(step.line) }
+  session
+}
+
+// Returns all that's printed if the duel is played out at random, with questions on the way.
+fn Session.future(self, seed: u64) -> List<Text> {
+  var session = copy self, rng = random.new(seed), printed = List<Text>()
+  loop {
+    asked = rng.choice(bricks(@duel.round.board.width)) else panic("no brick")
+    for line in ["board", "why {asked.name()}"] { printed.push(session.exchange(line)) }
+    if session.duel.is_over() { break }
+    printed.push(session.exchange(session.random_line(edit rng)))
+  }
+
+  // This shows which moves stand.
+  printed + List.filled_by(@duel.round.board.width, _ => session.exchange("undo"))
+}
+
+// Returns a line that takes the duel forward.
+fn Session.random_line(self, edit rng: random.Rng) -> Text {
+  if @duel.round.is_over() { return "next" }
+  card = random_move(@duel.round, edit rng)
+  "{card.brick.name()} {card.value}"
+}
+
+fn Session.cards_played(self) -> Int {
+  @duel.round.board.played.size + (@duel.first_round?.board.played.size else 0)
+}
+
+test "after any undos, a duel goes on as one in which those moves were never played" (
+  width: Width,
+  is_computer: [Bool; 2],
+  seed: u64,
+) {
+  var rng = random.new(seed)
+  seats = is_computer.map(it_is => if it_is { Seat.easy } else { Seat.human })
+  var start = Session(width, random_dial(edit rng), seats[0], seats[1], seed)
+  while start.computer_turn() is not none {}
+  var session = copy start, kept = List<Kept>()
+  for _ in 0..3 {
+    for _ in 0..rng.below(2 * width + 2) {
+      line = session.random_line(edit rng)
+      kept.push(Kept {
+        line,
+        number: if line == "next" { none } else { session.cards_played() + 1 },
+      })
+
+      _ = session.answer("try {line}")
+      _ = session.exchange(line)
+    }
+
+    asked = if rng.chance(0.3) { none } else { some(rng.below(session.cards_played() + 2)) }
+    at = kept.find_last_where(
+      step => step.number is not none and (asked is none or step.number == asked)
+    )
+    reply = session.answer(if asked is some(number) { "undo {number}" } else { "undo" })
+    if at is some(found) and kept[found].number is some(number) {
+      round = if number <= width { 1 } else { 2 }
+      expect reply == "Back to move {number}, in round {round}.\n{session.answer("board")}"
+      kept.truncate(found)
+    } else if asked is some(number) {
+      was_played = 1 <= number <= session.cards_played()
+      expect reply
+        == "Move {number} {if was_played { "was the computer's" } else { "hasn't been played" }}."
+    } else {
+      expect reply == "There's no move to take back."
+    }
+
+    expect session.future(seed) == replayed(start, kept).future(seed)
   }
 }

@@ -21,6 +21,8 @@ pub fn help(hours: Hours) -> Text {
       try a2 1   show what that would capture, and the richest answer
       why a2     explain how a2 was captured, or why it hasn't been
       hint       suggest a move
+      undo       take back your last move
+      undo 3     go back to just before move 3
       board      draw the triangle again
       next       start round 2
       help       show this
@@ -75,7 +77,7 @@ pub fn round_heading(duel: Duel) -> Text {
   opener = duel.round.opener
   width = duel.round.board.width
   closer = if width % 2 == 1 { "also" } else { opener.other().title }
-  number = if duel.first_round is none { 1 } else { 2 }
+  number = duel.round_number()
   "Round {number} of 2 takes {width} cards. {opener.title} plays the first, and {closer} the last."
 }
 
