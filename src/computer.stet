@@ -14,7 +14,7 @@ pub table Level | depth: Int {
   hard          | 4
 }
 
-const unreachable_lead = max_score + 1
+pub const unreachable_lead = max_score + 1
 
 // A move, and how far ahead it leaves its player at the end of the search.
 data Choice { card: Fact, lead: Int }
@@ -58,6 +58,22 @@ pub fn choose(round: Round, level: Level, edit rng: random.Rng) -> Fact {
   best = search(round, cards, level.depth, -unreachable_lead, unreachable_lead)
   proof exact_lead_is_best(round, best, level.depth)
   best.card
+}
+
+// Returns the mover's lead at the round's end, if both play perfectly after this card. A lead that
+// isn't above `floor` is quicker to rule out than to find, so then it returns `floor`.
+pub fn worth(round: Round, card: Fact, floor: Int = -unreachable_lead) -> Int {
+  proved require round.refusal(card) is none and round.has_spare_cards(0)
+  proved require -unreachable_lead <= floor < unreachable_lead
+
+  next = after(round, card)
+  lead = if next.is_over() {
+    next.score(round.mover()) - next.score(round.mover().other())
+  } else {
+    -search(next, legal_moves(next), next.cards_left(), -unreachable_lead, -floor).lead
+  }
+
+  max(lead, floor)
 }
 
 // Lists the moves by brick, in reading order, and then from the lowest card up.

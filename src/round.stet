@@ -74,6 +74,9 @@ pub fn Round.mover(self) -> Player {
   if @board.played.size % 2 == 0 { @opener } else { @opener.other() }
 }
 
+// How many more cards the round takes.
+pub fn Round.cards_left(self) -> Int { @board.width - @board.played.size }
+
 // Each player could play out the round, and still have this many cards.
 pub spec fn Round.has_spare_cards(self, spare: Int) -> Bool {
   turns_left = @board.width - @board.played.size

@@ -1,7 +1,13 @@
 // Looking at moves without making them.
 import ./board { Fact }
-import ./computer { after, legal_moves }
+import ./computer { after, legal_moves, worth }
 import ./round { Round }
+
+// A move is judged only if at most this many can follow it in its round.
+const max_moves_after = 3
+
+// `better` has the move that was worth the most, and how many points more.
+pub type Verdict = unjudged | best | better(card: Fact, gain: Int)
 
 // What a card scores at once.
 pub fn points(round: Round, card: Fact) -> Int {
@@ -15,4 +21,19 @@ pub fn richest_move(round: Round) -> Fact {
   proved require not round.is_over() and round.has_spare_cards(0)
 
   legal_moves(round).max_by(card => points(round, card)) else panic("there's a legal move")
+}
+
+// Compares a card with every other that could have been played, by what it's worth in the end.
+pub fn judge(round: Round, card: Fact) -> Verdict {
+  proved require round.refusal(card) is none and round.has_spare_cards(0)
+
+  if round.cards_left() - 1 > max_moves_after { return :unjudged }
+  played = worth(round, card)
+  var best = card, most = played
+  for other in legal_moves(round) {
+    lead = worth(round, other, floor: most)
+    if lead > most { (best, most) = (other, lead) }
+  }
+
+  if most == played { :best } else { :better(best, most - played) }
 }

@@ -1,0 +1,58 @@
+import random
+import ./dial { Dial, Value }
+import ./helpers { dial_of, random_dial, random_move }
+import ./wall { Width, bricks }
+
+// Tries every card on every brick, in the order that breaks ties.
+fn allowed_moves(round: Round) -> List<Fact> {
+  bricks(round.board.width)
+    .flat_map(brick => List.filled_by(round.board.dial.hours, value => Fact { brick, value }))
+    .filter(card => round.refusal(card) is none)
+}
+
+// The mover's lead at the round's end, with every way of getting there played out.
+fn plain_worth(round: Round, card: Fact) -> Int {
+  var next = copy round
+  next.play(card)
+  if next.is_over() { return next.score(round.mover()) - next.score(next.mover()) }
+  -(allowed_moves(next).map(reply => plain_worth(next, reply)).max() else panic("no move"))
+}
+
+// Checks the verdict on every move that could be made here.
+fn expect_plain_verdicts(round: Round) {
+  moves = allowed_moves(round)
+  worths = moves.map(card => plain_worth(round, card))
+  most = worths.max() else panic("no move")
+  best = moves[worths.find(most) else panic("no move")]
+  for at, card in moves {
+    expect judge(round, card)
+      == if worths[at] == most { :best } else { :better(best, most - worths[at]) }
+  }
+}
+
+// Returns a round with this many cards still to come, in which the hands have come to differ.
+fn random_round(width: Width, dial: Dial, left: Int, edit rng: random.Rng) -> Round {
+  cards = List.filled_by((width + 1) / 2 + 1, _ => Value(rng.below(dial.hours)))
+  var round = Round(width, dial, cards, if rng.chance(0.5) { :red } else { :blue })
+  for _ in 0..width - left { round.play(random_move(round, edit rng)) }
+  round
+}
+
+test "a verdict on one of a round's last two moves is a full search's" (width: Width, seed: u64) {
+  var rng = random.new(seed)
+  dial = random_dial(edit rng)
+  expect_plain_verdicts(random_round(width, dial, rng.between(1, 2), edit rng))
+}
+
+test "so is one on an earlier move, where a full search is affordable" {
+  (width, hours, left) = each((3, 97, 3), (6, 7, 3), (4, 3, 4), (4, 97, 4), (5, 2, 4))
+  var rng = random.new(each(0..2))
+  expect_plain_verdicts(random_round(width, dial_of(hours), left, edit rng))
+}
+
+test "a move isn't judged if more than three can follow it" (seed: u64) {
+  var rng = random.new(seed)
+  width = rng.between(5, 9)
+  round = random_round(width, random_dial(edit rng), rng.between(5, width), edit rng)
+  expect judge(round, random_move(round, edit rng)) == :unjudged
+}
