@@ -10,6 +10,7 @@ pub type Command =
   | try_out(Fact)
   | why(Brick)
   | hint
+  | review
   | undo(MoveNumber?)
   | board
   | next
@@ -27,6 +28,7 @@ pub fn parse(line: Str) -> Command? {
   match words {
     ["why", name] => :why(try Brick.from_name(name))
     ["hint"] => :hint
+    ["review"] => :review
     ["undo"] => :undo(none)
     ["undo", digits] if digits.size <= 2 => :undo(try MoveNumber.of(try digits.parse_digits(10)))
     ["board"] => :board

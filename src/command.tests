@@ -20,6 +20,7 @@ test "anything else isn't a command" {
     "b2 99999999999999999999",
     "z1 1",
     "hint me",
+    "review 3",
     "why",
     "why not",
     "try",
@@ -51,6 +52,7 @@ fn spellings() -> Map<Text, Command> {
   for line in ["quit", "q", "exit"] { found[line] = :quit }
   found["why b2"] = :why(named("b2"))
   found["hint"] = :hint
+  found["review"] = :review
   found["undo"] = :undo(none)
   found["undo 3"] = :undo(3)
   found["board"] = :board

@@ -6,7 +6,9 @@ import ./computer { Level }
 import ./dial { Dial }
 import ./duel { Duel }
 import ./explain
+import ./history { Move }
 import ./round { Refusal }
+import ./study
 import ./view
 import ./wall { Brick, Width }
 
@@ -17,9 +19,6 @@ pub table Seat | level: Level? {
   normal       | :normal
   hard         | :hard
 }
-
-// A card that was played, and all that has to be put back to undo it.
-data Move { card: Fact, before: Duel, rng: random.Rng }
 
 pub type Session {
   duel: Duel,
@@ -130,6 +129,7 @@ pub fn Session.answer(edit self, line: Str) -> Text {
     :why(brick) if not brick.is_in(@duel.round.board.width) => no_such_brick(brick)
     :why(brick) => explain.why(@duel.round, brick)
     :hint => @hint()
+    :review => view.review(study.review(@moves))
     :undo(number) => @undo(number)
     :board => view.position(@duel)
     :next => @next_round()
@@ -142,9 +142,9 @@ pub fn Session.answer(edit self, line: Str) -> Text {
 }
 
 fn Session.play(edit self, card: Fact) -> Text {
-  move = Move { card, before: @duel, rng: @rng }
+  before = @duel
   @duel.play(card)
-  @moves.push(move)
+  @moves.push(Move(card, before, @rng))
   var report: List<Text> = [view.last_move(@duel.round)]
   if explain.distant_notice(@duel.round) is some(notice) { report.push(notice) }
   report.push(view.position(@duel))

@@ -118,7 +118,7 @@ test "a hint can be played as it's written" {
 type Typed = move(u8, u8) | try_out(u8, u8) | why(u8) | undo(u8) | word(u8) | anything(Text)
 
 fn Typed.line(self) -> Text {
-  words = ["hint", "undo", "board", "next", "help"]
+  words = ["hint", "review", "undo", "board", "next", "help"]
   match self {
     :move(place, number) => "{bricks(4)[place % 10].name()} {number % 4}"
     :try_out(place, number) => "try {Typed.move(place, number).line()}"
@@ -178,6 +178,25 @@ test "a try lists the forced bricks with no notice, and names no answer to a rou
   _ = session.answer("a3 2")
   expect session.answer("try c1 2")
     == "Red would play 2 on c1 for 5 points.\n  It forces a2=1 b1=2 b2=0"
+}
+
+test "a review lists each round that has a move, and then each player's costliest" {
+  var session = small_session(:human, [])
+  expect session.answer("review") == "No card has been played yet."
+
+  for line in ["a1 1", "a3 2", "a2 0", "next"] { _ = session.answer(line) }
+  first_round = """
+    Round 1
+       1. Red plays 1 on a1 for 1 point. Better by 2 points: a1 2.
+       2. Blue plays 2 on a3 for 2 points. Better by 2 points: a2 1.
+       3. Red plays 0 on a2 for 3 points. Better by 2 points: b1 2.
+    """
+  summary = "Red's costliest was move 1.\nBlue's costliest was move 2."
+  expect session.answer("review") == "{first_round}\n{summary}"
+
+  _ = session.answer("a1 2")
+  expect session.answer("review")
+    == "{first_round}\nRound 2\n   4. Blue plays 2 on a1 for 2 points. Best.\n{summary}"
 }
 
 // Someone who watches a duel and keeps their own score. They rely on Board for what's decided, and
@@ -372,6 +391,12 @@ fn replayed(start: Session, kept: [Kept]) -> Session {
 // Returns all that's printed if the duel is played out at random, with questions on the way.
 fn Session.future(self, seed: u64) -> List<Text> {
   var session = copy self, rng = random.new(seed), printed = List<Text>()
+
+  // These two search, which is slow on a wide triangle in a test.
+  if @duel.round.board.width <= 4 {
+    printed += [session.answer("hint"), session.answer("review")]
+  }
+
   loop {
     asked = rng.choice(bricks(@duel.round.board.width)) else panic("no brick")
     for line in ["board", "why {asked.name()}"] { printed.push(session.exchange(line)) }
@@ -416,6 +441,7 @@ test "after any undos, a duel goes on as one in which those moves were never pla
       _ = session.exchange(line)
     }
 
+    if width <= 4 { _ = session.answer("review") }
     asked = if rng.chance(0.3) { none } else { some(rng.below(session.cards_played() + 2)) }
     at = kept.find_last_where(
       step => step.number is not none and (asked is none or step.number == asked)

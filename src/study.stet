@@ -1,13 +1,16 @@
 // Looking at moves without making them.
 import ./board { Fact }
 import ./computer { after, legal_moves, worth }
-import ./round { Round }
+import ./history { Move }
+import ./round { Player, Round }
 
 // A move is judged only if at most this many can follow it in its round.
 const max_moves_after = 3
 
 // `better` has the move that was worth the most, and how many points more.
 pub type Verdict = unjudged | best | better(card: Fact, gain: Int)
+
+pub data Reviewed { move: Move, verdict: Verdict }
 
 // What a card scores at once.
 pub fn points(round: Round, card: Fact) -> Int {
@@ -36,4 +39,19 @@ pub fn judge(round: Round, card: Fact) -> Verdict {
   }
 
   if most == played { :best } else { :better(best, most - played) }
+}
+
+pub fn review(moves: [Move]) -> List<Reviewed> {
+  moves.map(move => Reviewed { move, verdict: judge(move.before.round, move.card) })
+}
+
+// How many points this move cost this player.
+fn Reviewed.cost(self, player: Player) -> Int {
+  if @move.player() == player and @verdict is :better(_, gain) { gain } else { 0 }
+}
+
+// Finds the earliest of the moves that cost a player the most, if any cost them anything.
+pub fn costliest(reviewed: [Reviewed], player: Player) -> Int? {
+  at = try reviewed.find_max_by(entry => entry.cost(player))
+  if reviewed[at].cost(player) > 0 { at } else { none }
 }

@@ -1,6 +1,7 @@
 import random
 import ./dial { Dial, Value }
-import ./helpers { dial_of, random_dial, random_move }
+import ./helpers { dial_of, fact, random_dial, random_move }
+import ./duel { Duel }
 import ./wall { Width, bricks }
 
 // Tries every card on every brick, in the order that breaks ties.
@@ -55,4 +56,21 @@ test "a move isn't judged if more than three can follow it" (seed: u64) {
   width = rng.between(5, 9)
   round = random_round(width, random_dial(edit rng), rng.between(5, width), edit rng)
   expect judge(round, random_move(round, edit rng)) == :unjudged
+}
+
+// Red and Blue take turns, and each move could have been better by this much.
+fn reviewed_with(gains: [Int]) -> List<Reviewed> {
+  var rng = random.new(0)
+  var duel = Duel(9, dial_of(7), edit rng)
+  gains.map(gain => {
+    move = Move(random_move(duel.round, edit rng), duel, random.new(0))
+    duel.play(move.card)
+    Reviewed { move, verdict: if gain == 0 { :best } else { :better(fact("a1", 0), gain) } }
+  })
+}
+
+test "a player's costliest move is their own largest difference, and the earliest of equals" {
+  reviewed = reviewed_with([2, 9, 5, 0, 5, 9, 1])
+  expect costliest(reviewed, :red) == 2 and costliest(reviewed, :blue) == 1
+  expect costliest(reviewed_with([0, 1, 0]), :red) is none and costliest([], :blue) is none
 }

@@ -4,7 +4,7 @@ import ./computer
 import ./dial { Hours, Value }
 import ./duel { Duel }
 import ./round { Player, Round }
-import ./study
+import ./study { Reviewed, Verdict }
 import ./wall { Brick, Width }
 
 pub fn help(hours: Hours) -> Text {
@@ -21,6 +21,7 @@ pub fn help(hours: Hours) -> Text {
       try a2 1   show what that would capture, and the richest answer
       why a2     explain how a2 was captured, or why it hasn't been
       hint       suggest a move
+      review     list the moves, and show better ones
       undo       take back your last move
       undo 3     go back to just before move 3
       board      draw the triangle again
@@ -94,6 +95,36 @@ pub fn tried_move(round: Round, card: Fact) -> Text {
   reply = study.richest_move(next)
   gain = points(study.points(next, reply))
   "{report}\n  {next.mover().title}'s richest answer is {as_typed(reply)}, for {gain}."
+}
+
+// Lists every move under its round, and then each player's costliest.
+pub fn review(reviewed: [Reviewed]) -> Text {
+  if reviewed.is_empty() { return "No card has been played yet." }
+  var lines = List<Text>()
+  for at, Reviewed { move, verdict } in reviewed {
+    if move.before.round.board.played.is_empty() {
+      lines.push("Round {move.before.round_number()}")
+    }
+
+    number = "{at + 1}".pad_start(4)
+    played = headline(computer.after(move.before.round, move.card), "plays")
+    lines.push("{number}. {played}{remark(verdict)}")
+  }
+
+  for player in [Player.red, :blue] {
+    at = study.costliest(reviewed, player) else continue
+    lines.push("{player.title}'s costliest was move {at + 1}.")
+  }
+
+  lines.join("\n")
+}
+
+fn remark(verdict: Verdict) -> Text {
+  match verdict {
+    :unjudged => ""
+    :best => " Best."
+    :better(card, gain) => " Better by {points(gain)}: {as_typed(card)}."
+  }
 }
 
 fn points(count: Int) -> Text { count.with_noun("point", "points") }
