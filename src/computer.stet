@@ -14,10 +14,10 @@ pub table Level | depth: Int {
   hard          | 4
 }
 
-pub const unreachable_lead = max_score + 1
+const unreachable_lead = max_score + 1
 
 // A move, and how far ahead it leaves its player at the end of the search.
-data Choice { card: Fact, lead: Int }
+pub data Choice { card: Fact, lead: Int }
 
 // After this card, its player is at least `lead` ahead `depth` cards from now, or when the round
 // ends, however well the opponent plays.
@@ -55,25 +55,31 @@ pub fn choose(round: Round, level: Level, edit rng: random.Rng) -> Fact {
 
   var cards = legal_moves(round)
   rng.shuffle(edit cards)
+  if level.depth > 1 { cards = greediest_first(round, cards) }
   best = search(round, cards, level.depth, -unreachable_lead, unreachable_lead)
   proof exact_lead_is_best(round, best, level.depth)
   best.card
 }
 
-// Returns the mover's lead at the round's end, if both play perfectly after this card. A lead that
-// isn't above `floor` is quicker to rule out than to find, so then it returns `floor`.
-pub fn worth(round: Round, card: Fact, floor: Int = -unreachable_lead) -> Int {
+// Returns the mover's lead at the round's end, if both play perfectly after this card.
+pub fn worth(round: Round, card: Fact) -> Int {
   proved require round.refusal(card) is none and round.has_spare_cards(0)
-  proved require -unreachable_lead <= floor < unreachable_lead
 
   next = after(round, card)
-  lead = if next.is_over() {
-    next.score(round.mover()) - next.score(round.mover().other())
-  } else {
-    -search(next, legal_moves(next), next.cards_left(), -unreachable_lead, -floor).lead
+  if next.is_over() {
+    return next.score(round.mover()) - next.score(round.mover().other())
   }
 
-  max(lead, floor)
+  -search(next, legal_moves(next), next.cards_left(), -unreachable_lead, unreachable_lead).lead
+}
+
+// Returns the first of the moves that are worth the most, unless that's no more than `floor`.
+pub fn best_above(round: Round, floor: Int) -> Choice? {
+  proved require not round.is_over() and round.has_spare_cards(0)
+  proved require -unreachable_lead <= floor < unreachable_lead
+
+  best = search(round, legal_moves(round), round.cards_left(), floor, unreachable_lead)
+  if best.lead > floor { best } else { none }
 }
 
 // Lists the moves by brick, in reading order, and then from the lowest card up.
@@ -120,14 +126,26 @@ fn greediest_first(round: Round, cards: [Fact]) -> List<Fact> {
   ranked.map(entry => entry.1)
 }
 
+// Lists every legal move, after those of `answers` that are legal. Ranking the rest means playing
+// each of them, which only pays if there's a deep search to save.
+fn replies_to_try(round: Round, answers: [Fact], depth: Int) -> List<Fact> {
+  claim every card: Fact { result.has(card) == (round.refusal(card) is none) }
+  claim if round.has_spare_cards(0) and not round.is_over() { not result.is_empty() }
+
+  moves = legal_moves(round)
+  answers.filter(card => round.refusal(card) is none)
+    + if depth > 2 { greediest_first(round, moves) } else { moves }
+}
+
 // An alpha-beta search. The mover can already get a lead of `floor` some other way, and the
-// opponent can hold them to `ceiling`, so the lead is only exact if it's between the two.
-fn search(round: Round, take cards: List<Fact>, depth: Int, floor: Int, ceiling: Int) -> Choice {
+// opponent can hold them to `ceiling`, so the lead is only exact if it's between the two. Of moves
+// that tie, it returns the first in `cards`.
+fn search(round: Round, cards: [Fact], depth: Int, floor: Int, ceiling: Int) -> Choice {
   proved require depth >= 1 and round.has_spare_cards(0) and not cards.is_empty()
   proved require every card: Fact { cards.has(card) == (round.refusal(card) is none) }
   proved require -unreachable_lead <= floor < ceiling <= unreachable_lead
   decreases depth
-  claim (old cards).has(result.card)
+  claim cards.has(result.card)
   claim -unreachable_lead < result.lead < unreachable_lead
   claim never panics except ["deep recursion"]
   claim terminates
@@ -137,8 +155,10 @@ fn search(round: Round, take cards: List<Fact>, depth: Int, floor: Int, ceiling:
   }
 
   mover = round.mover()
-  if depth > 1 { cards = greediest_first(round, cards) }
   var best = Choice { card: cards[0], lead: -unreachable_lead }
+
+  // A good answer to one move tends to answer others too, so these are tried first, newest first.
+  var answers = List<Fact>()
   for at, card in cards {
     // The best move so far secures its lead, if that's above the floor, and none has secured more.
     invariant if best.lead > floor { secures(round, best.card, depth, best.lead) }
@@ -148,7 +168,10 @@ fn search(round: Round, take cards: List<Fact>, depth: Int, floor: Int, ceiling:
     lead = if depth == 1 or next.is_over() {
       next.score(mover) - next.score(mover.other())
     } else {
-      -search(next, legal_moves(next), depth - 1, -ceiling, -max(floor, best.lead)).lead
+      replies = replies_to_try(next, answers, depth - 1)
+      answer = search(next, replies, depth - 1, -ceiling, -max(floor, best.lead))
+      answers = [answer.card] + answers.filter(reply => reply != answer.card)
+      -answer.lead
     }
 
     proof less_is_secured(round, depth, min(lead, best.lead) + 1, max(lead, best.lead) + 1)

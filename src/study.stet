@@ -1,6 +1,6 @@
 // Looking at moves without making them.
 import ./board { Fact }
-import ./computer { after, legal_moves, worth }
+import ./computer { after, best_above, legal_moves, worth }
 import ./history { Move }
 import ./round { Player, Round }
 
@@ -32,13 +32,8 @@ pub fn judge(round: Round, card: Fact) -> Verdict {
 
   if round.cards_left() - 1 > max_moves_after { return :unjudged }
   played = worth(round, card)
-  var best = card, most = played
-  for other in legal_moves(round) {
-    lead = worth(round, other, floor: most)
-    if lead > most { (best, most) = (other, lead) }
-  }
-
-  if most == played { :best } else { :better(best, most - played) }
+  best = best_above(round, played) else return :best
+  :better(best.card, best.lead - played)
 }
 
 pub fn review(moves: [Move]) -> List<Reviewed> {

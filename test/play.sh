@@ -20,6 +20,14 @@ grep -Eq 'wins the duel|is a draw' transcript
 echo next | "$PROGRAM" --width 9 --hours 97 --red hard --blue easy --seed 1 > largest
 grep -Eq 'wins the duel|is a draw' largest
 
+# A review of the largest triangle takes under ten seconds. This was the slowest of 600 random duels.
+round='e3 63\nf1 33\ne2 15\na9 15\na6 56\nb6 48\nh2 58\nb8 63\ne4 33\n'
+printf "${round}next\n${round}review\n" > duel
+started=$(date +%s)
+"$PROGRAM" --width 9 --hours 97 --blue human --seed 95 < duel > reviewed
+[ $(($(date +%s) - started)) -lt 10 ]
+[ "$(grep -Ec 'Best\.$|Better by' reviewed)" = 8 ]
+
 # Bytes that aren't text, and a very long line.
 { printf '\377\376\n'; head -c 10000000 /dev/zero | tr '\0' a; printf '\nquit\n'; } | "$PROGRAM" > odd
 [ "$(grep -c '^Type a move' odd)" = 2 ]
