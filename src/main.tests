@@ -84,3 +84,61 @@ test "each option reaches the game" with scenarios {
     expect shown.contains("\nRed plays ") and shown.ends_with("Blue to play.\n")
   })
 }
+
+// Each of these files has all that a duel has to print.
+const transcripts = embed "transcripts/"
+
+fn expect_transcript(name: Str, arguments: Str, lines: [Str]) {
+  (_, bytes) = transcripts.first_where(file => file.0 == "{name}.txt") else panic("no {name}.txt")
+  with_game(() => {
+    expect run_command(arguments, input: "{lines.join("\n")}\n")
+      == CommandResult { exit_code: 0, stdout: bytes.utf8_lossy() }
+  })
+}
+
+test "try shows a move and its richest answer, or the move's refusal" with scenarios {
+  expect_transcript("try", "--width 3 --blue human --seed 1", [
+    "review", "try c1 4", "c1 4", " TRY  b1=1", "try c1 0", "try a1 3", "try d1 0", "try b1",
+    "b1 1", "try a3 1", "board", "a3 1", "try a1 0", "next", "review",
+  ])
+}
+
+test "a review finds the costly move, and undo goes back to it" with scenarios {
+  expect_transcript("review_and_undo", "--seed 1", [
+    "f1 4", "a6 2", "a4 1", "next", "e2 2", "a2 4", "d2 0", "review", "undo 3", "try d1 1", "d1 1",
+    "review",
+  ])
+}
+
+test "an undo is refused or repeats the computer's reply" with scenarios {
+  expect_transcript("undo_refusals", "--width 4 --seed 5", [
+    "undo", "a1 5", "undo 2", "undo 3", "undo 0", "undo 100", "undo a1", "undo", "undo", "why a1",
+    "b2 2", "UNDO  01", "a1 5", "review",
+  ])
+}
+
+test "an undo into round 1 discards round 2" with scenarios {
+  expect_transcript("undo_across_rounds", "--width 4 --hours 3 --blue human --seed 2", [
+    "a1 1", "try a4 1", "a4 1", "a2 2", "a3 0", "next", "undo", "next", "a3 2", "undo 2", "why d1",
+    "a2 1", "review",
+  ])
+}
+
+test "an undo works after the duel, and at the start of round 2" with scenarios {
+  expect_transcript("undo_after_the_duel", "--width 2 --hours 2 --red easy --blue human --seed 3", [
+    "undo", "a1 0", "next", "b1 1", "review", "undo", "next", "undo", "review",
+  ])
+}
+
+test "a duel between computers can be reviewed, but not taken back" with scenarios {
+  expect_transcript("two_computers", "--width 5 --hours 11 --red easy --blue hard --seed 6", [
+    "review", "next", "review", "undo", "undo 1", "undo 11", "try a1 4",
+  ])
+}
+
+test "the largest triangle is reviewed" with scenarios {
+  expect_transcript("largest_review", "--width 9 --hours 97 --blue human --seed 4", [
+    "a1 94", "a2 88", "a3 61", "a4 44", "a5 88", "review", "a6 25", "a7 0", "try a8 94", "a8 94",
+    "try a9 44", "a9 44", "review",
+  ])
+}

@@ -1,0 +1,107 @@
+BRICKS THAT MUST FOLLOW
+
+Each brick is the sum of the two above it, on a clock that runs from 0 to 6,
+so 6 + 1 = 0. Take turns to play a card on an undecided brick. You capture it,
+and every other brick that can now be worked out, and score their values.
+The higher total after two rounds wins.
+
+  a2 1       play your 1 on brick a2
+  try a2 1   show what that would capture, and the richest answer
+  why a2     explain how a2 was captured, or why it hasn't been
+  hint       suggest a move
+  review     list the moves, and show better ones
+  undo       take back your last move
+  undo 3     go back to just before move 3
+  board      draw the triangle again
+  next       start round 2
+  help       show this
+  quit       leave
+
+Round 1 of 2 takes 3 cards. Red plays the first, and also the last.
+
+   a1    a2    a3
+      b1    b2
+         c1
+
+  [Red]   0 points     cards: 0 1 4
+  (Blue)  0 points     cards: 0 1 4
+
+Red to play.
+No card has been played yet.
+Red to play.
+Red would play 4 on c1 for 4 points.
+  Blue's richest answer is a1 4, for 4 points.
+Red to play.
+Red plays 4 on c1 for 4 points.
+
+   a1    a2    a3
+      b1    b2
+        [4]
+
+  [Red]   4 points     cards: 0 1
+  (Blue)  0 points     cards: 0 1 4
+
+Blue to play.
+Blue would play 1 on b1 for 4 points.
+  It forces b2=3
+  Red's richest answer is a3 1, for 9 points.
+Blue to play.
+c1 is already captured. Choose a brick that shows its name.
+Blue to play.
+You have no 3. Your cards are 0 1 4.
+Blue to play.
+This triangle has no brick d1.
+Blue to play.
+Type a move such as `a1 3`, a question such as `why a1`, or help.
+Blue to play.
+Blue plays 1 on b1 for 4 points.
+  It forces b2=3
+
+   a1    a2    a3
+     (1)   (3)
+        [4]
+
+  [Red]   4 points     cards: 0 1
+  (Blue)  4 points     cards: 0 4
+
+Red to play.
+Red would play 1 on a3 for 9 points.
+  It forces a1=6 a2=2
+Red to play.
+
+   a1    a2    a3
+     (1)   (3)
+        [4]
+
+  [Red]   4 points     cards: 0 1
+  (Blue)  4 points     cards: 0 4
+
+Red to play.
+Red plays 1 on a3 for 9 points.
+  It forces a1=6 a2=2
+
+  [6]   [2]   [1]
+     (1)   (3)
+        [4]
+
+  [Red]   13 points    cards: 0
+  (Blue)  4 points     cards: 0 4
+
+Ask why about any brick, or type next for round 2.
+Every brick has been captured.
+Ask why about any brick, or type next for round 2.
+Round 2 of 2 takes 3 cards. Blue plays the first, and also the last.
+
+   a1    a2    a3
+      b1    b2
+         c1
+
+  [Red]   13 points    cards: 0 1 4
+  (Blue)  4 points     cards: 0 1 4
+
+Blue to play.
+Round 1
+   1. Red plays 4 on c1 for 4 points. Best.
+   2. Blue plays 1 on b1 for 4 points. Best.
+   3. Red plays 1 on a3 for 9 points. Best.
+Blue to play.
