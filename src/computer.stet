@@ -45,6 +45,17 @@ pub spec fn is_best(round: Round, card: Fact, depth: Int) -> Bool {
   }
 }
 
+// With perfect play after this card, its player ends the round just this far ahead.
+pub spec fn is_worth(round: Round, card: Fact, lead: Int) -> Bool {
+  secures(round, card, round.cards_left(), lead)
+    and not secures(round, card, round.cards_left(), lead + 1)
+}
+
+// No move is worth more than this.
+pub spec fn nothing_beats(round: Round, lead: Int) -> Bool {
+  every card: Fact { not secures(round, card, round.cards_left(), lead + 1) }
+}
+
 // Returns a move that does best against the best replies. `rng` decides between equals.
 pub fn choose(round: Round, level: Level, edit rng: random.Rng) -> Fact {
   require not round.is_over(), not round.hand(round.mover()).is_empty()
@@ -64,6 +75,7 @@ pub fn choose(round: Round, level: Level, edit rng: random.Rng) -> Fact {
 // Returns the mover's lead at the round's end, if both play perfectly after this card.
 pub fn worth(round: Round, card: Fact) -> Int {
   proved require round.refusal(card) is none and round.has_spare_cards(0)
+  claim is_worth(round, card, result) and -unreachable_lead < result < unreachable_lead
 
   next = after(round, card)
   if next.is_over() {
@@ -77,8 +89,14 @@ pub fn worth(round: Round, card: Fact) -> Int {
 pub fn best_above(round: Round, floor: Int) -> Choice? {
   proved require not round.is_over() and round.has_spare_cards(0)
   proved require -unreachable_lead <= floor < unreachable_lead
+  claim if result is some(best) {
+    best.lead > floor and is_worth(round, best.card, best.lead) and nothing_beats(round, best.lead)
+  } else {
+    nothing_beats(round, floor)
+  }
 
   best = search(round, legal_moves(round), round.cards_left(), floor, unreachable_lead)
+  proof less_is_secured(round, round.cards_left(), best.lead + 1, max(best.lead, floor) + 1)
   if best.lead > floor { best } else { none }
 }
 
@@ -110,6 +128,7 @@ pub fn after(round: Round, card: Fact) -> Round {
   claim never panics
   claim terminates
   claim if round.has_spare_cards(0) { result.has_spare_cards(0) }
+  claim result.board.played == round.board.played + [card]
 
   var next = copy round
   next.play(card) catch _ { panic("the computer only tries legal moves") }

@@ -56,6 +56,15 @@ pub spec fn Session.awaits_a_line(self) -> Bool {
   @duel.round.is_over() or @seat_to_move() == :human
 }
 
+// The earlier session's moves stand, and are followed by this card, played in that session's duel.
+spec fn Session.has_recorded(self, card: Fact, earlier: Session) -> Bool {
+  @moves.last() is some(move)
+    and identical(@moves, earlier.moves + [move])
+    and move.card == card
+    and identical(move.before, earlier.duel)
+    and identical(move.rng, @rng)
+}
+
 spec fn Session.is_by_a_person(self, move: Move) -> Bool {
   (if move.before.round.mover() == :red { @red } else { @blue }) == :human
 }
@@ -83,6 +92,7 @@ pub fn Session.computer_turn(edit self) -> Text? {
       and (old self).seat_to_move().level is some(level)
       and computer.is_best((old @duel).round, card, level.depth)
       and @duel.round.board.played == (old @duel).round.board.played + [card]
+      and @has_recorded(card, old self)
   }
 
   if @duel.round.is_over() { return none }
@@ -110,12 +120,16 @@ pub fn Session.answer(edit self, line: Str) -> Text {
   // A legal move is always played, and so is an undo of a person's move. Any other line costs
   // nothing, though `next` starts round 2.
   claim match command.parse(line) {
-    some(:play(card)) if (old @duel).round.refusal(card) is none =>
-      @duel.round.board.played == (old @duel).round.board.played + [card]
-    some(:next) if (old @duel).is_between_rounds() => @duel.first_round == (old @duel).round
+    some(:play(card)) if (old @duel).round.refusal(card) is none => @duel.round.board.played
+        == (old @duel).round.board.played + [card]
+      and @has_recorded(card, old self)
+    some(:next) if (old @duel).is_between_rounds() =>
+      @duel.first_round == (old @duel).round and identical(@moves, old @moves)
     typed if (old self).undone_by(typed) is some(at) => identical(@duel, (old @moves)[at].before)
       and identical(@rng, (old @moves)[at].rng)
       and identical(@moves, (old @moves)[..at])
+      and not @duel.round.is_over()
+      and @seat_to_move() == :human
     else => identical(@duel, old @duel) and identical(@moves, old @moves)
   }
 

@@ -1,6 +1,6 @@
 // Looking at moves without making them.
 import ./board { Fact }
-import ./computer { after, best_above, legal_moves, worth }
+import ./computer { after, best_above, is_worth, legal_moves, nothing_beats, worth }
 import ./history { Move }
 import ./round { Player, Round }
 
@@ -15,6 +15,7 @@ pub data Reviewed { move: Move, verdict: Verdict }
 // What a card scores at once.
 pub fn points(round: Round, card: Fact) -> Int {
   proved require round.refusal(card) is none
+  claim result == after(round, card).latest_captures().sum(capture => capture.value)
 
   after(round, card).score(round.mover()) - round.score(round.mover())
 }
@@ -22,13 +23,36 @@ pub fn points(round: Round, card: Fact) -> Int {
 // Returns the move that scores the most at once, and the first of equals.
 pub fn richest_move(round: Round) -> Fact {
   proved require not round.is_over() and round.has_spare_cards(0)
+  claim round.refusal(result) is none
+  claim every other: Fact {
+    if round.refusal(other) is none { points(round, other) <= points(round, result) }
+  }
 
   legal_moves(round).max_by(card => points(round, card)) else panic("there's a legal move")
+}
+
+// Nothing beats a best move. A better one is legal, better by just that much, and can't be beaten.
+pub spec fn is_exact(verdict: Verdict, round: Round, card: Fact) -> Bool {
+  can_follow = round.board.width - round.board.played.size - 1
+  match verdict {
+    :unjudged => can_follow > 3
+    :best => can_follow <= 3
+      and any lead: Int { is_worth(round, card, lead) and nothing_beats(round, lead) }
+    :better(other, gain) => can_follow <= 3
+      and gain > 0
+      and round.refusal(other) is none
+      and any lead: Int {
+        is_worth(round, card, lead)
+          and is_worth(round, other, lead + gain)
+          and nothing_beats(round, lead + gain)
+      }
+  }
 }
 
 // Compares a card with every other that could have been played, by what it's worth in the end.
 pub fn judge(round: Round, card: Fact) -> Verdict {
   proved require round.refusal(card) is none and round.has_spare_cards(0)
+  claim is_exact(result, round, card)
 
   if round.cards_left() - 1 > max_moves_after { return :unjudged }
   played = worth(round, card)
@@ -37,6 +61,12 @@ pub fn judge(round: Round, card: Fact) -> Verdict {
 }
 
 pub fn review(moves: [Move]) -> List<Reviewed> {
+  claim result.size == moves.size
+  claim every at, entry in result {
+    identical(entry.move, moves[at])
+      and is_exact(entry.verdict, moves[at].before.round, moves[at].card)
+  }
+
   moves.map(move => Reviewed { move, verdict: judge(move.before.round, move.card) })
 }
 
@@ -47,6 +77,21 @@ fn Reviewed.cost(self, player: Player) -> Int {
 
 // Finds the earliest of the moves that cost a player the most, if any cost them anything.
 pub fn costliest(reviewed: [Reviewed], player: Player) -> Int? {
+  claim if result is some(found) {
+    0 <= found < reviewed.size
+      and reviewed[found].move.player() == player
+      and reviewed[found].verdict is :better(_, most)
+      and every at, entry in reviewed {
+        if entry.move.player() == player and entry.verdict is :better(_, gain) {
+          gain < most or (gain == most and at >= found)
+        }
+      }
+  } else {
+    every entry in reviewed {
+      if entry.move.player() == player and entry.verdict is :better(_, gain) { gain <= 0 }
+    }
+  }
+
   at = try reviewed.find_max_by(entry => entry.cost(player))
   if reviewed[at].cost(player) > 0 { at } else { none }
 }
