@@ -1,4 +1,6 @@
 // A duel as a conversation: each line that's typed gets some lines in reply.
+part proofs/session
+
 import random
 import ./board { Fact }
 import ./command { Command, MoveNumber }
