@@ -44,6 +44,30 @@ corners have captured the tip:
 The computer answers at once, except at `hard` on the widest triangles, where a move takes a few
 seconds.
 
+## Studying a duel
+
+These are free. Moves are numbered from 1, through both rounds.
+
+| Command | What it does |
+|-|-|
+| `try b2 5` | Shows what the move would capture, and the answer that would score the most at once |
+| `review` | Lists the moves, judges the last four of each round, and names each player's costliest |
+| `undo` | Takes back the latest move that a person made, and all after it |
+| `undo 3` | Does the same for move 3, which has to be a person's |
+
+A move is worth its player's lead at the end of the round, if both play perfectly after it:
+
+    $ printf 'f1 4\na6 2\nreview\n' | tmp/main --seed 1
+    ...
+    Round 1
+       1. Red plays 4 on f1 for 4 points.
+       2. Blue plays 2 on e2 for 4 points.
+       3. Red plays 2 on a6 for 2 points. Better by 21 points: d1 1.
+       4. Blue plays 4 on a5 for 10 points. Best.
+    Red's costliest was move 3.
+
+On the widest triangles, a review takes up to about two seconds.
+
 ## What's proved
 
 These hold for every width, clock and order of play.
@@ -66,7 +90,8 @@ These hold for every width, clock and order of play.
 - The totals start at 0 and carry into round 2. A move adds just what it captured to the mover's
   total, and the leader is whoever has more.
 - A line that's read as a legal move is played. Any other line leaves the duel as it was, unless
-  it's `next` between the rounds. No line, not even `hint`, changes the computer's random choices.
+  it's `next` between the rounds or an undo that's accepted. No line but that undo changes the
+  computer's random choices, not even `hint`, `try` or `review`.
 - No line ends the game, unless it's read as `quit`.
 - The computer moves only for its own seats, one card at a time, and only as a person could. No
   line is answered on its turn, and no seat changes hands.
@@ -74,6 +99,18 @@ These hold for every width, clock and order of play.
   looks, no other move is sure of a larger lead in the round.
 - Once the cards are dealt, no line and no move makes the game panic. That leaves out running out
   of memory or stack.
+
+**Studying** (src/study.stet, src/computer.stet and src/session.stet)
+
+- Every move is recorded with the duel that it was played in, and only an undo removes one.
+- An undo is accepted exactly when it's for a person's move that stands, and plain `undo` is for the
+  latest of those. It puts the duel, the record and the computer's random choices back as they were
+  just before that move, and it's a person's turn.
+- Each recorded move is judged exactly when at most three more can follow it in its round. Nothing
+  beats a move that's judged best. A better move is legal, is better by just the difference that's
+  given, and can't be beaten itself.
+- A player's costliest move is their own largest difference, and the earliest of equals.
+- The richest answer is legal, and no other answer scores more at once.
 
 **The explanations** (src/reasons.stet and src/explain.stet)
 
@@ -94,6 +131,11 @@ as definitions, such as whose turn it is and which bricks are in the triangle, s
   every width, with a person or the computer in each seat. The equations, elimination tables and
   drawings that `why` prints are read back and checked, in random rounds of every width. Both use
   six clocks, from 2 to 97 hours.
+- The referee also checks all that `try` prints against playing the move and every answer. A
+  review's and an undo's words are checked in sample duels, and random duels with undos are compared
+  with ones in which those moves were never played.
+- Of moves that tie, `try` and `review` name the first brick, and then the lowest card.
+- A review of the largest triangle takes under ten seconds, on the slowest of 600 random duels.
 - Elimination waits until single sums give no brick at all, and then takes the shortest formula. An
   explanation has no equation that it doesn't need.
 - Each level looks as far ahead as the table above says, and a hint is the `normal` level's move.
