@@ -33,6 +33,7 @@ pub type Session {
 
 pub fn Session.new(width: Width, dial: Dial, red: Seat, blue: Seat, seed: u64) -> Session {
   claim result.red == red and result.blue == blue and not result.has_quit
+  claim result.moves.is_empty()
   claim result.duel.round.board.width == width and result.duel.round.board.dial == dial
 
   var rng = random.new(seed)
