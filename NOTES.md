@@ -1,7 +1,12 @@
 # Notes
 
 ## Open questions about the spec
-None.
+- What should a `change` do if it makes a later move illegal, because that move's brick would
+  already be captured, or its card already spent? The ticket says that every later move stays, but
+  playing that one would break rules 1 to 4 or 7, and dropping it would lose a move. So the change
+  is refused, and names the first such move: `That would make move 3 illegal: b1 would already be
+  captured.` or `That would make move 3 illegal: Red would have no 4 left.` That goes even for a
+  brick that would already have the card's value. `undo` is still there for these.
 
 ## Rules that must always hold
 1. A brick is captured exactly when all completions of the triangle give it the same value.
@@ -18,6 +23,10 @@ None.
    just what playing it would.
 10. A review's verdicts are exact: nothing beats a `Best.`, and a better move is legal and better by
     just that much.
+11. After a change, `why`, `review`, `try` and `undo` treat the new move as if it had been played at
+    the time.
+12. Changing a move to what it already was alters nothing, not even the computer's later choices.
+    Nor does a change that's refused.
 
 ## Other rules
 - A duel is two rounds with the same cards. Red opens round 1, and Blue round 2. The higher total
@@ -54,8 +63,19 @@ None.
 - An undo is refused, and changes nothing, if the move hasn't been played or was the computer's, or
   for plain `undo`, if no person's move stands. Its number has one or two digits, or the line isn't
   a command.
-- Commands ignore case and extra spaces. `b2=5` is a move too, even after `try`, `?` is `help`, and
-  `q` and `exit` are `quit`. A line with an `=` anywhere else isn't a command.
+- `change 2 b1 4` makes move 2 a 4 on b1, by the same player. Every later move keeps its player, its
+  card and its brick, including the computer's and those of round 2. Hands, captures and scores are
+  worked out afresh, and the round and the turn stay. It's free, and works between the rounds and
+  after the duel.
+- A change draws the current position as `board` does, and then gives the outcome if the duel is
+  over.
+- A change's number is read and refused as an undo's is. Next, a new move that wasn't legal at the
+  time gets the refusal that it would have got then, with the cards held then. Without its number,
+  its brick or its card, the line isn't a command.
+- A change isn't a move, so `undo` doesn't reverse it. It doesn't touch the computer's random
+  choices either: they go on from where they were, and aren't drawn again for the moves that stay.
+- Commands ignore case and extra spaces. `b2=5` is a move too, even after `try` or `change 2`, `?`
+  is `help`, and `q` and `exit` are `quit`. A line with an `=` anywhere else isn't a command.
 - A typed line may be of any length.
 - Quitting, or the end of the input, exits with 0. A bad option exits with 2, a closed output pipe
   with 141, and any other failure to read or write with 1.
