@@ -12,6 +12,7 @@ pub type Command =
   | hint
   | review
   | undo(MoveNumber?)
+  | change(MoveNumber, Fact)
   | board
   | next
   | help
@@ -30,7 +31,7 @@ pub fn parse(line: Str) -> Command? {
     ["hint"] => :hint
     ["review"] => :review
     ["undo"] => :undo(none)
-    ["undo", digits] if digits.size <= 2 => :undo(try MoveNumber.of(try digits.parse_digits(10)))
+    ["undo", digits] => :undo(try parse_move_number(digits))
     ["board"] => :board
     ["next"] | [] => :next
     ["help"] | ["?"] => :help
@@ -45,6 +46,12 @@ fn parse_move(start: [Str], number: Str) -> Command? {
   match start {
     [name] => :play(Fact { brick: try Brick.from_name(name), value })
     ["try", name] => :try_out(Fact { brick: try Brick.from_name(name), value })
+    ["change", digits, name] =>
+      :change(try parse_move_number(digits), Fact { brick: try Brick.from_name(name), value })
     else => none
   }
+}
+
+fn parse_move_number(digits: Str) -> MoveNumber? {
+  if digits.size <= 2 { MoveNumber.of(try digits.parse_digits(10)) } else { none }
 }

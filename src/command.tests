@@ -4,6 +4,10 @@ expect parse(each("b2 5", "  B2   5 ", "b2=5", "b2 = 05", "b2\t5")) == :play(fac
 expect parse(each("try b2 5", " TRY  b2=5", "try\tb2 = 05")) == :try_out(fact("b2", 5))
 expect parse(each("undo 3", " UNDO  03 ")) == :undo(3) and parse("Undo") == :undo(none)
 expect parse("undo 00") == :undo(0) and parse("undo 99") == :undo(99)
+
+expect parse(each("change 3 b2 5", " CHANGE  03 B2=5", "change\t3 b2 = 05"))
+  == :change(3, fact("b2", 5))
+
 expect parse("Why C3") == :why(named("c3"))
 expect parse(each("quit", "Q", "exit")) == :quit
 expect parse(each("help", "?")) == :help
@@ -35,6 +39,19 @@ test "anything else isn't a command" {
     "undo -1",
     "undo a1",
     "undo 1 2",
+    "change",
+    "change 3",
+    "change 3 b2",
+    "change 3 5",
+    "change b2 5",
+    "change b2=5",
+    "change 3=b2 5",
+    "change 100 b2 5",
+    "change 003 b2 5",
+    "change -1 b2 5",
+    "change 3 b2 99",
+    "change 3 b2 5 5",
+    "try change 3 b2 5",
   )
   expect parse(line) is none
 }
@@ -45,6 +62,7 @@ fn spellings() -> Map<Text, Command> {
   for line in ["b2 5", "b2=5", "b2 =5", "b2= 5", "b2 = 5"] {
     found[line] = :play(fact("b2", 5))
     found["try {line}"] = :try_out(fact("b2", 5))
+    found["change 3 {line}"] = :change(3, fact("b2", 5))
   }
 
   for line in ["next", ""] { found[line] = :next }

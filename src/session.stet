@@ -8,8 +8,8 @@ import ./computer { Level }
 import ./dial { Dial }
 import ./duel { Duel }
 import ./explain
-import ./history { Move }
-import ./round { Refusal }
+import ./history { IllegalMove, Move }
+import ./round { Refusal, Round }
 import ./study
 import ./view
 import ./wall { Brick, Width }
@@ -141,13 +141,14 @@ pub fn Session.answer(edit self, line: Str) -> Text {
 
   match typed {
     :play(_) | :try_out(_) | :hint if @duel.round.is_over() => "Every brick has been captured."
-    :play(card) => @play(card) catch reason { @refusal_text(reason, card) }
+    :play(card) => @play(card) catch reason { refusal_text(@duel.round, reason, card) }
     :try_out(card) => @try_out(card)
     :why(brick) if not brick.is_in(@duel.round.board.width) => no_such_brick(brick)
     :why(brick) => explain.why(@duel.round, brick)
     :hint => @hint()
     :review => view.review(study.review(@moves))
     :undo(number) => @undo(number)
+    :change(number, card) => @change(number, card)
     :board => view.position(@duel)
     :next => @next_round()
     :help => view.help(@duel.round.board.dial.hours)
@@ -170,12 +171,11 @@ fn Session.play(edit self, card: Fact) -> Text {
 }
 
 fn Session.try_out(self, card: Fact) -> Text {
-  if @duel.round.refusal(card) is some(reason) { return @refusal_text(reason, card) }
+  if @duel.round.refusal(card) is some(reason) { return refusal_text(@duel.round, reason, card) }
   view.tried_move(@duel.round, card)
 }
 
-fn Session.refusal_text(self, reason: Refusal, card: Fact) -> Text {
-  round = @duel.round
+fn refusal_text(round: Round, reason: Refusal, card: Fact) -> Text {
   match reason {
     :no_such_brick => no_such_brick(card.brick)
     :already_captured =>
@@ -196,17 +196,50 @@ fn Session.hint(self) -> Text {
   "Try {card.brick.name()} {card.value}."
 }
 
+// Only a move that a person has played can be taken back or changed.
+fn Session.number_refusal(self, number: Size) -> Text? {
+  move = @moves.get(number - 1) else return "Move {number} hasn't been played."
+  if @mover_seat(move.before) != :human { return "Move {number} was the computer's." }
+  none
+}
+
 // Takes back a person's move and all after it. With no number, that's the latest of them.
 fn Session.undo(edit self, number: MoveNumber?) -> Text {
   latest = @moves.find_last_where(move => @mover_seat(move.before) == :human)
   wanted = number else latest.map(at => at + 1) else return "There's no move to take back."
-  move = @moves.get(wanted - 1) else return "Move {wanted} hasn't been played."
-  if @mover_seat(move.before) != :human { return "Move {wanted} was the computer's." }
+  if @number_refusal(wanted) is some(text) { return text }
 
+  move = @moves[wanted - 1]
   @duel = move.before
   @rng = move.rng
   @moves.truncate(wanted - 1)
   "Back to move {wanted}, in round {@duel.round_number()}.\n{view.position(@duel)}"
+}
+
+// Replaces a person's move and keeps all the later ones, unless one of them would be illegal.
+fn Session.change(edit self, number: MoveNumber, card: Fact) -> Text {
+  if @number_refusal(number) is some(text) { return text }
+  round = @moves[number - 1].before.round
+  if round.refusal(card) is some(reason) { return refusal_text(round, reason, card) }
+  (moves, duel) = history.replay(@moves, @duel, number - 1, card) catch later {
+    return illegal_move_text(later)
+  }
+
+  @moves = moves
+  @duel = duel
+  report = "Move {number} is now {card.value} on {card.brick.name()}.\n{view.position(@duel)}"
+  if @duel.is_over() { "{report}\n{view.outcome(@duel)}" } else { report }
+}
+
+// The move was legal once, so its brick is in the triangle.
+fn illegal_move_text(move: IllegalMove) -> Text {
+  cause = if move.reason == :card_not_held {
+    "{move.player.title} would have no {move.card.value} left"
+  } else {
+    "{move.card.brick.name()} would already be captured"
+  }
+
+  "That would make move {move.at + 1} illegal: {cause}."
 }
 
 fn Session.next_round(edit self) -> Text {

@@ -115,7 +115,14 @@ test "a hint can be played as it's written" {
   expect session.answer(hint.trim_prefix("Try ").trim_suffix(".")).starts_with("Blue plays")
 }
 
-type Typed = move(u8, u8) | try_out(u8, u8) | why(u8) | undo(u8) | word(u8) | anything(Text)
+type Typed =
+  | move(u8, u8)
+  | try_out(u8, u8)
+  | why(u8)
+  | undo(u8)
+  | change(u8, u8, u8)
+  | word(u8)
+  | anything(Text)
 
 fn Typed.line(self) -> Text {
   words = ["hint", "review", "undo", "board", "next", "help"]
@@ -124,6 +131,7 @@ fn Typed.line(self) -> Text {
     :try_out(place, number) => "try {Typed.move(place, number).line()}"
     :why(place) => "why {bricks(4)[place % 10].name()}"
     :undo(number) => "undo {number % 8}"
+    :change(move, place, number) => "change {move % 8} {Typed.move(place, number).line()}"
     :word(at) => words[Int(at) % words.size]
     :anything(text) => text
   }
@@ -461,4 +469,52 @@ test "after any undos, a duel goes on as one in which those moves were never pla
 
     expect session.future(seed) == replayed(start, kept).future(seed)
   }
+}
+
+test "a change works out the captures afresh, and keeps the round and the turn" {
+  var session = small_session(:human, ["a1 1", "a3 2", "a2 0", "next"])
+  expect session.answer("change 2 b2 0") == """
+    Move 2 is now 0 on b2.
+
+       a1    a2    a3
+          b1    b2
+             c1
+
+      [Red]   3 points     cards: 0 1 2
+      (Blue)  0 points     cards: 0 1 2
+
+    """
+  expect session.prompt() == "Blue to play."
+  expect session.answer("undo").contains("[1]    a2    a3\n      b1   (0)\n")
+}
+
+// These follow a1 1, a3 2 and a2 0 in round 1, and the same in round 2.
+table BadChange | line: Str        | reply: Str {
+  unplayed      | "change 7 d1 9"  | "Move 7 hasn't been played."
+  zero          | "change 00 a1 1" | "Move 0 hasn't been played."
+  outside       | "change 1 b3 1"  | "This triangle has no brick b3."
+  taken         | "change 2 a1 0"  | "a1 is already captured. Choose a brick that shows its name."
+  spent         | "change 3 a2 1"  | "You have no 1. Your cards are 0 2."
+  later_brick   | "change 1 a3 2"  | "That would make move 2 illegal: a3 would already be captured."
+  later_forced  | "change 2 b1 2"  | "That would make move 3 illegal: a2 would already be captured."
+  same_value    | "change 2 b1 1"  | "That would make move 3 illegal: a2 would already be captured."
+  later_card    | "change 1 a1 0"  | "That would make move 3 illegal: Red would have no 0 left."
+  in_round_2    | "change 4 a1 0"  | "That would make move 6 illegal: Blue would have no 0 left."
+}
+
+test "a refused change is explained, and alters nothing" {
+  bad = each(BadChange.all)
+  var session = small_session(:human, ["a1 1", "a3 2", "a2 0", "next", "a1 1", "a3 2", "a2 0"])
+  before = session
+  expect session.answer(bad.line) == bad.reply
+  expect session.duel == before.duel and session.future(0) == before.future(0)
+}
+
+test "the computer's move can't be changed, or made illegal" {
+  var session = small_session(:easy, [])
+  _ = session.exchange("a1 1")
+  name = session.moves[1].card.brick.name()
+  expect session.answer("change 2 c1 0") == "Move 2 was the computer's."
+  expect session.answer("change 1 {name} 1")
+    == "That would make move 2 illegal: {name} would already be captured."
 }
