@@ -5,17 +5,18 @@ so 6 + 1 = 0. Take turns to play a card on an undecided brick. You capture it,
 and every other brick that can now be worked out, and score their values.
 The higher total after two rounds wins.
 
-  a2 1       play your 1 on brick a2
-  try a2 1   show what that would capture, and the richest answer
-  why a2     explain how a2 was captured, or why it hasn't been
-  hint       suggest a move
-  review     list the moves, and show better ones
-  undo       take back your last move
-  undo 3     go back to just before move 3
-  board      draw the triangle again
-  next       start round 2
-  help       show this
-  quit       leave
+  a2 1            play your 1 on brick a2
+  try a2 1        show what that would capture, and the richest answer
+  why a2          explain how a2 was captured, or why it hasn't been
+  hint            suggest a move
+  review          list the moves, and show better ones
+  undo            take back your last move
+  undo 3          go back to just before move 3
+  change 3 a2 1   make that move 3, and keep the later moves
+  board           draw the triangle again
+  next            start round 2
+  help            show this
+  quit            leave
 
 Round 1 of 2 takes 4 cards. Red plays the first, and Blue the last.
 
