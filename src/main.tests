@@ -142,3 +142,52 @@ test "the largest triangle is reviewed" with scenarios {
     "try a9 44", "a9 44", "review",
   ])
 }
+
+test "a change can move a card, and why and review follow it" with scenarios {
+  expect_transcript("change", "--width 3 --blue human --seed 1", [
+    "change 1 a1 4", "a1 4", "a2 1", "change 1 a1 1", "why b1", " CHANGE  01 b2=4", "why a3",
+    "review", "help",
+  ])
+}
+
+test "a change can make a distant capture, or get the refusal of its time" with scenarios {
+  expect_transcript("change_captures", "--width 4 --hours 3 --blue human --seed 2", [
+    "a1 1", "a2 1", "b2 2", "change 2 a4 1", "why d1", "change 2 b1 0", "change 3 a2 2",
+    "change 3 d1 1", "review",
+  ])
+}
+
+test "a change to round 1 keeps round 2, and stands after an undo" with scenarios {
+  expect_transcript("change_after_the_duel", "--width 3 --hours 11 --blue human --seed 7", [
+    "a1 3", "a2 7", "a3 9", "next", "c1 9", "b1 3", "a1 7", "change 2 b2 9", "why a3", "review",
+    "undo 3", "why a2", "a3 7",
+  ])
+}
+
+test "a change is refused, or keeps the computer's moves" with scenarios {
+  expect_transcript("change_refusals", "--seed 1", [
+    "f1 4", "a6 2", "change 2 a1 1", "change 5 a1 1", "change 0 a1 1", "change 3 e1 1",
+    "change 3 a1 4", "change 3 a7 1", "change 3", "change a1 1", "change 100 a1 1", "change 1 a1 4",
+    "a4 0", "review",
+  ])
+}
+
+test "changing a move to what it was leaves the computer's choices alone" with scenarios {
+  expect_transcript("change_to_the_same", "--width 4 --seed 5", [
+    "a1 5", "change 1 a1 5", "hint", "b2 2", "next", "a2 4", "change 6 a2 4", "c1 5",
+  ])
+}
+
+test "a change works before and in round 2, and after the duel" with scenarios {
+  expect_transcript("change_across_rounds", "--width 2 --hours 5 --blue human --seed 3", [
+    "a1 3", "a2 3", "change 2 b1 0", "next", "change 1 a2 3", "b1 3", "a1 0", "change 4 a2 3",
+    "review",
+  ])
+}
+
+test "the first move on the largest triangle is changed" with scenarios {
+  expect_transcript("largest_change", "--width 9 --hours 97 --blue human --seed 4", [
+    "a1 94", "a2 88", "a3 61", "a4 44", "a5 88", "a6 25", "a7 0", "a8 94", "a9 44",
+    "change 1 i1 25", "why a1", "review",
+  ])
+}
