@@ -518,3 +518,98 @@ test "the computer's move can't be changed, or made illegal" {
   expect session.answer("change 1 {name} 1")
     == "That would make move 2 illegal: {name} would already be captured."
 }
+
+// Has two people type these cards from the start, and go on into `last_round`. If one of the cards
+// is refused, it stops there.
+fn typed_afresh(start: Session, cards: [Fact], last_round: Int) -> Session {
+  var session = Session { ..start, red: :human, blue: :human }
+  for at, card in cards {
+    _ = session.answer("{card.brick.name()} {card.value}")
+    if session.cards_played() == at { break }
+    if last_round == 2 and session.duel.is_between_rounds() { _ = session.answer("next") }
+  }
+
+  session
+}
+
+// Returns the answers to some questions about the duel as it stands.
+fn Session.studied(self, seed: u64) -> List<Text> {
+  var session = copy self, rng = random.new(seed)
+  asked = rng.choice(bricks(@duel.round.board.width)) else panic("no brick")
+  var lines: List<Text> = ["board", "why {asked.name()}"]
+  if @duel.round.board.width <= 4 { lines += ["try {@random_line(edit rng)}", "review"] }
+  lines.map(line => session.answer(line))
+}
+
+// Types up to this many lines, each of which takes the duel forward.
+fn Session.play_on(edit self, count: Int, edit rng: random.Rng) {
+  while @computer_turn() is not none {}
+  for _ in 0..count { _ = @exchange(@random_line(edit rng)) }
+}
+
+fn Session.random_human_move(self, edit rng: random.Rng) -> Int? {
+  rng.choice(List
+    .filled_by(@moves.size, at => at)
+    .filter(at => { @mover_seat(@moves[at].before) == :human }))
+}
+
+test "a change gives the duel that typing every move again would, or else alters nothing" (
+  width: Width,
+  is_computer: [Bool; 2],
+  seed: u64,
+) {
+  var rng = random.new(seed)
+  seats = is_computer.map(it_is => if it_is { Seat.easy } else { Seat.human })
+  start = Session(width, random_dial(edit rng), seats[0], seats[1], seed)
+  var session = copy start
+  for _ in 0..3 {
+    session.play_on(rng.below(width + 2), edit rng)
+    at = session.random_human_move(edit rng) else continue
+    card = random_move(session.moves[at].before.round, edit rng)
+    var cards = session.moves.map(move => move.card)
+    cards[at] = card
+    var afresh = typed_afresh(start, cards, session.duel.round_number())
+
+    before = copy session
+    reply = session.answer("change {at + 1} {card.brick.name()} {card.value}")
+    expect session.prompt() == before.prompt()
+    if afresh.cards_played() < cards.size {
+      expect reply.starts_with("That would make move {afresh.cards_played() + 1} illegal: ")
+      expect session.duel == before.duel and session.future(seed) == before.future(seed)
+      continue
+    }
+
+    outcome = if afresh.duel.is_over() { "\n{afresh.answer("next")}" } else { "" }
+    expect reply
+      == "Move {at + 1} is now {card.value} on {card.brick.name()}.\n{afresh.answer("board")}{outcome}"
+    expect session.duel == afresh.duel and session.studied(seed) == afresh.studied(seed)
+
+    // An undo may be for a move before the changed one, that very one or a later one.
+    var undone = copy session
+    number = (session.random_human_move(edit rng) else panic("a person has moved")) + 1
+    expect undone.answer("undo {number}") == afresh.answer("undo {number}")
+    expect undone.duel == afresh.duel and undone.studied(seed) == afresh.studied(seed)
+  }
+}
+
+test "changing a move to what it was, or changing it and back, leaves no trace" (
+  width: Width,
+  is_red_a_person: Bool,
+  seed: u64,
+) {
+  var rng = random.new(seed)
+  (red, blue) = if is_red_a_person { (Seat.human, Seat.easy) } else { (Seat.easy, Seat.human) }
+  var session = Session(width, random_dial(edit rng), red, blue, seed)
+  session.play_on(1 + rng.below(width + 1), edit rng)
+  at = session.random_human_move(edit rng) else panic("a person has moved")
+  card = session.moves[at].card
+  other = random_move(session.moves[at].before.round, edit rng)
+  future = session.future(seed)
+  for cards in [[card, card], [other, card]] {
+    for typed in cards {
+      _ = session.answer("change {at + 1} {typed.brick.name()} {typed.value}")
+    }
+
+    expect session.future(seed) == future
+  }
+}
