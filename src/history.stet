@@ -1,4 +1,6 @@
 // What's kept of each move, so that it can be reviewed, taken back or changed.
+part proofs/history
+
 import random
 import ./board { Fact }
 import ./duel { Duel }
@@ -19,17 +21,108 @@ pub fn Move.new(card: Fact, before: Duel, rng: random.Rng) -> Move {
 
 pub fn Move.player(self) -> Player { @before.round.mover() }
 
+// Playing the move gives `next`, either at once or when round 2 is then started.
+pub spec fn Move.leads_to(self, next: Duel) -> Bool {
+  if not (after_card(@before, @card) returns _) { return false }
+  played = after_card(@before, @card)
+  identical(next, played)
+    or (played.is_between_rounds()
+      and after_break(played) returns _
+      and identical(next, after_break(played)))
+}
+
+// The duel once this many of the moves that led to `now` had been played, and just before the next.
+pub spec fn duel_at(moves: [Move], now: Duel, count: Int) -> Duel {
+  if 0 <= count < moves.size { moves[count].before } else { now }
+}
+
+// Each move, played by the rules, gives the duel of the next one, and the last gives `now`.
+pub spec fn is_record_of(moves: [Move], now: Duel) -> Bool {
+  every at, move in moves { move.leads_to(duel_at(moves, now, at + 1)) }
+}
+
+// It's the same player's turn, at the same point in the same round.
+pub spec fn is_same_turn(a: Duel, b: Duel) -> Bool {
+  a.round_number() == b.round_number()
+    and a.round.mover() == b.round.mover()
+    and a.round.board.width == b.round.board.width
+    and a.round.board.played.size == b.round.board.played.size
+}
+
+// `new_moves` are legal and lead to `new_now`. They're `moves`, but with this card at `changed`.
+pub spec fn is_changed(
+  new_moves: [Move],
+  new_now: Duel,
+  moves: [Move],
+  now: Duel,
+  changed: Int,
+  card: Fact,
+) -> Bool {
+  new_moves.size == moves.size
+    and is_record_of(new_moves, new_now)
+    and is_same_turn(new_now, now)
+    and every at, move in new_moves {
+      move.card == (if at == changed { card } else { moves[at].card })
+        and is_same_turn(move.before, moves[at].before)
+        and identical(move.rng, moves[at].rng)
+        and (at > changed or identical(move.before, moves[at].before))
+    }
+}
+
 // The move at this position couldn't be played again.
 pub data IllegalMove { at: Size, player: Player, card: Fact, reason: Refusal }
 
 // Plays the moves that led to `now` again, with another card for the one at `changed`. Returns the
 // new moves, and the duel that they lead to.
 pub fn replay(moves: [Move], now: Duel, changed: Size, new_card: Fact) -> (List<Move>, Duel) {
-  require changed < moves.size
+  proved require changed < moves.size and is_record_of(moves, now)
+  claim never panics
+  claim if succeeds {
+    is_changed(result.0, result.1, moves, now, changed, new_card)
+  }
+
+  // It fails only if there's no legal way to keep the later moves, and there's never more than one.
+  claim every others: List<Move> {
+    every end: Duel {
+      if is_changed(others, end, moves, now, changed, new_card) {
+        succeeds and identical(result.0, others) and identical(result.1, end)
+      }
+    }
+  }
 
   var replayed = copy moves[..changed], duel = copy moves[changed].before
   for at in changed..moves.size {
+    invariant replayed.size == at and is_record_of(replayed, duel)
+    invariant is_same_turn(duel, duel_at(moves, now, at))
+    invariant if at == changed { identical(duel, moves[changed].before) }
+    invariant every done, move in replayed {
+      move.card == (if done == changed { new_card } else { moves[done].card })
+        and is_same_turn(move.before, moves[done].before)
+        and identical(move.rng, moves[done].rng)
+        and (done > changed or identical(move.before, moves[done].before))
+    }
+
+    invariant every others: List<Move> {
+      every end: Duel {
+        if is_changed(others, end, moves, now, changed, new_card) {
+          identical(duel, duel_at(others, end, at)) and identical(replayed, others[..at])
+        }
+      }
+    }
+
     card = if at == changed { new_card } else { moves[at].card }
+    prove moves[at].leads_to(duel_at(moves, now, at + 1))
+    prove every others: List<Move> {
+      every end: Duel {
+        if is_changed(others, end, moves, now, changed, new_card) {
+          others[at].card == card
+            and identical(others[at].before, duel)
+            and others[at].leads_to(duel_at(others, end, at + 1))
+            and is_same_turn(duel_at(others, end, at + 1), duel_at(moves, now, at + 1))
+        }
+      }
+    }
+
     before = copy duel
     duel.play(card) catch reason {
       fail IllegalMove { at, player: before.round.mover(), card, reason }
@@ -37,9 +130,14 @@ pub fn replay(moves: [Move], now: Duel, changed: Size, new_card: Fact) -> (List<
 
     replayed.push(Move(card, before, moves[at].rng))
 
+    prove identical(duel, after_card(before, card))
+    prove is_same_turn(duel, after_card(moves[at].before, moves[at].card))
+
     // Round 2 starts where it did before, even if it has no move yet.
     was_next = if at + 1 < moves.size { moves[at + 1].before } else { now }
     if duel.round_number() < was_next.round_number() { duel.start_second_round() }
+    prove replayed[at].leads_to(duel)
+    prove is_same_turn(duel, was_next)
   }
 
   (replayed, duel)

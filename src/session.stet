@@ -30,6 +30,8 @@ pub type Session {
   rng: random.Rng,
   pub readonly has_quit: Bool = false,
 }
+  // Whatever was changed or taken back, the duel is just what playing the recorded moves gives.
+  claim history.is_record_of(@moves, @duel)
 
 pub fn Session.new(width: Width, dial: Dial, red: Seat, blue: Seat, seed: u64) -> Session {
   claim result.red == red and result.blue == blue and not result.has_quit
@@ -68,16 +70,33 @@ spec fn Session.has_recorded(self, card: Fact, earlier: Session) -> Bool {
     and identical(move.rng, @rng)
 }
 
+// If the earlier session's moves are all legal with this card at that position, then this session
+// has just those. Otherwise it has the same moves and the same duel as the earlier one.
+spec fn Session.has_changed(self, at: Int, card: Fact, earlier: Session) -> Bool {
+  (history.is_changed(@moves, @duel, earlier.moves, earlier.duel, at, card)
+      or (identical(@moves, earlier.moves) and identical(@duel, earlier.duel)))
+    and every moves: List<Move> {
+      every duel: Duel {
+        if history.is_changed(moves, duel, earlier.moves, earlier.duel, at, card) {
+          identical(@moves, moves) and identical(@duel, duel)
+        }
+      }
+    }
+}
+
 spec fn Session.is_by_a_person(self, move: Move) -> Bool {
   (if move.before.round.mover() == :red { @red } else { @blue }) == :human
+}
+
+spec fn Session.is_a_persons_number(self, number: Int) -> Bool {
+  1 <= number <= @moves.size and @is_by_a_person(@moves[number - 1])
 }
 
 // The position of the first move that a command takes back, or none if it takes back nothing.
 spec fn Session.undone_by(self, typed: Command?) -> Int? {
   match typed {
     some(:undo(none)) => @moves.find_last_where(move => @is_by_a_person(move))
-    some(:undo(some(number)))
-      if 1 <= number <= @moves.size and @is_by_a_person(@moves[number - 1]) => number - 1
+    some(:undo(some(number))) if @is_a_persons_number(number) => number - 1
     else => none
   }
 }
@@ -120,14 +139,16 @@ pub fn Session.answer(edit self, line: Str) -> Text {
   claim @red == old @red and @blue == old @blue
   claim if (old self).undone_by(command.parse(line)) is none { identical(@rng, old @rng) }
 
-  // A legal move is always played, and so is an undo of a person's move. Any other line costs
-  // nothing, though `next` starts round 2.
+  // A legal move is always played, and so is an undo of a person's move, or a change to one that
+  // leaves every move legal. Any other line costs nothing, though `next` starts round 2.
   claim match command.parse(line) {
     some(:play(card)) if (old @duel).round.refusal(card) is none => @duel.round.board.played
         == (old @duel).round.board.played + [card]
       and @has_recorded(card, old self)
     some(:next) if (old @duel).is_between_rounds() =>
       @duel.first_round == (old @duel).round and identical(@moves, old @moves)
+    some(:change(number, card)) if (old self).is_a_persons_number(number) =>
+      @has_changed(number - 1, card, old self)
     typed if (old self).undone_by(typed) is some(at) => identical(@duel, (old @moves)[at].before)
       and identical(@rng, (old @moves)[at].rng)
       and identical(@moves, (old @moves)[..at])
@@ -218,6 +239,13 @@ fn Session.undo(edit self, number: MoveNumber?) -> Text {
 
 // Replaces a person's move and keeps all the later ones, unless one of them would be illegal.
 fn Session.change(edit self, number: MoveNumber, card: Fact) -> Text {
+  claim identical(self, Session { ..old self, moves: @moves, duel: @duel })
+  claim if (old self).is_a_persons_number(number) {
+    @has_changed(number - 1, card, old self)
+  } else {
+    identical(self, old self)
+  }
+
   if @number_refusal(number) is some(text) { return text }
   round = @moves[number - 1].before.round
   if round.refusal(card) is some(reason) { return refusal_text(round, reason, card) }

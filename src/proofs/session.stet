@@ -1,4 +1,4 @@
-// Why an undo puts everything back.
+// Why an undo puts everything back, and a change to the same card alters nothing.
 part of session
 
 // A person's move, the computer's reply if there is one, and an undo leave no trace in the session.
@@ -10,5 +10,17 @@ pub fn undo_leaves_no_trace(start: Session, card: Fact) -> ProofOnly<Bool> {
   _ = session.play(card)
   _ = session.computer_turn()
   _ = session.undo(none)
+  proof_only(identical(session, start))
+}
+
+// Changing a move to what it already was leaves no trace, not even in the computer's generator.
+pub fn same_card_leaves_no_trace(start: Session, number: MoveNumber) -> ProofOnly<Bool> {
+  proved require 1 <= number <= start.moves.size
+  claim succeeds and result
+
+  card = start.moves[number - 1].card
+  prove history.is_changed(start.moves, start.duel, start.moves, start.duel, number - 1, card)
+  var session = copy start
+  _ = session.change(number, card)
   proof_only(identical(session, start))
 }
