@@ -95,13 +95,9 @@ pub fn replay(moves: [Move], now: Duel, changed: Size, new_card: Fact) -> (List<
     invariant replayed.size == at and is_record_of(replayed, duel)
     invariant is_same_turn(duel, duel_at(moves, now, at))
     invariant if at == changed { identical(duel, moves[changed].before) }
-    invariant every done, move in replayed {
-      move.card == (if done == changed { new_card } else { moves[done].card })
-        and is_same_turn(move.before, moves[done].before)
-        and identical(move.rng, moves[done].rng)
-        and (done > changed or identical(move.before, moves[done].before))
-    }
 
+    // Any legal way to keep the moves agrees with the replay so far, since each card has one
+    // result.
     invariant every others: List<Move> {
       every end: Duel {
         if is_changed(others, end, moves, now, changed, new_card) {
@@ -137,7 +133,6 @@ pub fn replay(moves: [Move], now: Duel, changed: Size, new_card: Fact) -> (List<
     was_next = if at + 1 < moves.size { moves[at + 1].before } else { now }
     if duel.round_number() < was_next.round_number() { duel.start_second_round() }
     prove replayed[at].leads_to(duel)
-    prove is_same_turn(duel, was_next)
   }
 
   (replayed, duel)

@@ -19,7 +19,6 @@ pub fn same_card_leaves_no_trace(start: Session, number: MoveNumber) -> ProofOnl
   claim succeeds and result
 
   card = start.moves[number - 1].card
-  prove history.is_changed(start.moves, start.duel, start.moves, start.duel, number - 1, card)
   var session = copy start
   _ = session.change(number, card)
   proof_only(identical(session, start))
