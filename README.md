@@ -54,6 +54,7 @@ These are free. Moves are numbered from 1, through both rounds.
 | `review` | Lists the moves, judges the last four of each round, and names each player's costliest |
 | `undo` | Takes back the latest move that a person made, and all after it |
 | `undo 3` | Does the same for move 3, which has to be a person's |
+| `change 3 b2 5` | Makes move 3, which has to be a person's, a 5 on b2, and keeps every later move |
 
 A move is worth its player's lead at the end of the round, if both play perfectly after it:
 
@@ -68,6 +69,13 @@ A move is worth its player's lead at the end of the round, if both play perfectl
 
 On the widest triangles, a review takes up to about two seconds.
 
+After a change, hands, captures and scores are worked out afresh, so a brick may change hands. A
+change is refused if it would leave a later move with a captured brick or a spent card:
+
+    $ printf 'a1 4\na2 1\nchange 1 a2 4\n' | tmp/main --width 3 --blue human --seed 1
+    ...
+    That would make move 2 illegal: a2 would already be captured.
+
 ## What's proved
 
 These hold for every width, clock and order of play.
@@ -79,8 +87,8 @@ These hold for every width, clock and order of play.
 - Any card in hand can be played on any undecided brick, and the triangle can still be finished.
   Any other move is refused, and leaves the round as it was.
 - Each brick is captured once, on the very turn that it became forced, by the player whose card
-  forced it, and never changes hands. A player's score for the round is the sum of the bricks that
-  they captured.
+  forced it, and no later card takes it away. A player's score for the round is the sum of the
+  bricks that they captured.
 - A round starts empty, with the width and the clock that it's given. It's over as soon as every
   brick is captured, and no sooner. The triangle then satisfies every sum.
 
@@ -90,22 +98,26 @@ These hold for every width, clock and order of play.
 - The totals start at 0 and carry into round 2. A move adds just what it captured to the mover's
   total, and the leader is whoever has more.
 - A line that's read as a legal move is played. Any other line leaves the duel as it was, unless
-  it's `next` between the rounds or an undo that's accepted. No line but that undo changes the
-  computer's random choices, not even `hint`, `try` or `review`.
+  it's `next` between the rounds, or an undo or a change that's accepted. No line but that undo
+  changes the computer's random choices, not even `hint`, `try`, `review` or `change`.
 - No line ends the game, unless it's read as `quit`.
 - The computer moves only for its own seats, one card at a time, and only as a person could. No
   line is answered on its turn, and no seat changes hands.
-- Its search always ends, and its move is the best at its seat's level: as far ahead as that level
-  looks, no other move is sure of a larger lead in the round.
+- Its search always ends, and its move is the best at its seat's level when it's chosen: as far
+  ahead as that level looks, no other move is sure of a larger lead in the round.
 - Once the cards are dealt, no line and no move makes the game panic. That leaves out running out
   of memory or stack.
 
-**Studying** (src/study.stet, src/computer.stet and src/session.stet)
+**Studying** (src/study.stet, src/history.stet, src/computer.stet and src/session.stet)
 
-- Every move is recorded with the duel that it was played in, and only an undo removes one.
+- Every move is recorded, and only an undo removes one. Whatever has been changed or taken back,
+  each recorded move is legal, and playing them in order gives just the duel as it stands.
 - An undo is accepted exactly when it's for a person's move that stands, and plain `undo` is for the
-  latest of those. It puts the duel, the record and the computer's random choices back as they were
-  just before that move, and it's a person's turn.
+  latest of those. It puts the duel, the record and the computer's random choices back to just
+  before that move, with any changes to earlier moves kept, and it's a person's turn.
+- A change is made exactly when it's for a person's move that stands, and the new move and all the
+  later ones are legal. Every other move keeps its player, its card and its brick, and the round and
+  the turn stay. Any other change alters nothing, and nor does changing a move to what it was.
 - Each recorded move is judged exactly when at most three more can follow it in its round. Nothing
   beats a move that's judged best. A better move is legal, is better by just the difference that's
   given, and can't be beaten itself.
@@ -134,6 +146,9 @@ as definitions, such as whose turn it is and which bricks are in the triangle, s
 - The referee also checks all that `try` prints against playing the move and every answer. A
   review's and an undo's words are checked in sample duels, and random duels with undos are compared
   with ones in which those moves were never played.
+- A change's words are checked in sample duels. Random duels with changes are compared with ones in
+  which every move was typed again: the reply, which later move a refusal names, and what `why` and
+  `undo` then print, and `try` and `review` up to width 4.
 - Of moves that tie, `try` and `review` name the first brick, and then the lowest card.
 - A review of the largest triangle takes under ten seconds, on the slowest of 600 random duels.
 - Elimination waits until single sums give no brick at all, and then takes the shortest formula. An
