@@ -78,7 +78,8 @@ change is refused if it would leave a later move with a captured brick or a spen
 
 ## What's proved
 
-These hold for every width, clock and order of play.
+These hold for every width, clock and order of play. A *completion* is a way to fill in the whole
+triangle that satisfies every sum and keeps the cards played so far.
 
 **The rules** (src/board.stet and src/round.stet)
 
@@ -98,13 +99,15 @@ These hold for every width, clock and order of play.
 - The totals start at 0 and carry into round 2. A move adds just what it captured to the mover's
   total, and the leader is whoever has more.
 - A line that's read as a legal move is played. Any other line leaves the duel as it was, unless
-  it's `next` between the rounds, or an undo or a change that's accepted. No line but that undo
-  changes the computer's random choices, not even `hint`, `try`, `review` or `change`.
+  it's `next` between the rounds, or an undo or a change that's accepted.
+- The computer breaks ties with random numbers. An undo winds them back, and no other line touches
+  them, not even `hint`, `try`, `review` or `change`. So after a change, it may break a tie
+  differently than if the new move had been played at the time.
 - No line ends the game, unless it's read as `quit`.
-- The computer moves only for its own seats, one card at a time, and only as a person could. No
-  line is answered on its turn, and no seat changes hands.
-- Its search always ends, and its move is the best at its seat's level when it's chosen: as far
-  ahead as that level looks, no other move is sure of a larger lead in the round.
+- The computer moves only for its own side, one card at a time, and only as a person could. Nobody
+  can type a move for it, and who plays each side never changes.
+- Its search always ends, and its move is the best at its level when it's chosen: as far ahead as
+  that level looks, no other move is sure of a larger lead in the round.
 - Once the cards are dealt, no line and no move makes the game panic. That leaves out running out
   of memory or stack.
 
@@ -112,25 +115,29 @@ These hold for every width, clock and order of play.
 
 - Every move is recorded, and only an undo removes one. Whatever has been changed or taken back,
   each recorded move is legal, and playing them in order gives just the duel as it stands.
-- An undo is accepted exactly when it's for a person's move that stands, and plain `undo` is for the
-  latest of those. It puts the duel, the record and the computer's random choices back to just
-  before that move, with any changes to earlier moves kept, and it's a person's turn.
-- A change is made exactly when it's for a person's move that stands, and the new move and all the
-  later ones are legal. Every other move keeps its player, its card and its brick, and the round and
-  the turn stay. Any other change alters nothing, and nor does changing a move to what it was.
+- An undo is accepted exactly when it's for a recorded move that a person made, and plain `undo` is
+  for the latest of those. It puts the duel and the record back to just before that move, and it's
+  a person's turn. Any changes to earlier moves are kept.
+- A change is made exactly when it's for a recorded move that a person made, and the new move and
+  all the later ones are legal. Every other move keeps its player, its card and its brick, and the
+  round and the turn stay.
+- A refused change alters nothing, and nor does changing a move to what it was.
 - Each recorded move is judged exactly when at most three more can follow it in its round. Nothing
   beats a move that's judged best. A better move is legal, is better by just the difference that's
   given, and can't be beaten itself.
-- A player's costliest move is their own largest difference, and the earliest of equals.
-- The richest answer is legal, and no other answer scores more at once.
+- A player's costliest move is the one of theirs with the largest such difference, and the earliest
+  of equals.
+- The answer that `try` calls richest is legal, and no other answer scores more at once.
 
 **The explanations** (src/reasons.stet and src/explain.stet)
 
 - Every capture, other than a card's own brick, has a chain of equations that ends at it.
 - Each equation follows from the sums, and its values add up on the clock. It uses only the card
   that made the capture, bricks that were captured before that card, and earlier equations.
-- An equation comes from elimination only if no single sum gives its brick from those.
-- The two triangles for an undecided brick are both completions, and differ on that brick.
+- When `why` says "No single sum gives d1", that's true of the bricks known at that point. It's only
+  tested that it says so every time it uses elimination.
+- The two triangles that `why` shows for an undecided brick are both completions, and differ on that
+  brick.
 - Working out the answer to `why` always ends, and never panics.
 
 The proofs stop short of the words that are read and printed. They also take a few one-line helpers
