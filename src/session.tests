@@ -488,6 +488,30 @@ test "a change works out the captures afresh, and keeps the round and the turn" 
   expect session.answer("undo").contains("[1]    a2    a3\n      b1   (0)\n")
 }
 
+test "a change to round 1, made in round 2, draws round 1" {
+  var session = Session(3, dial_of(7), :human, :human, 1)
+  for line in ["a1 4", "a2 1", "a3 1", "next"] { _ = session.answer(line) }
+  expect session.answer("change 2 a2 0") == """
+    Move 2 is now 0 on a2.
+
+    Round 1 now ends like this:
+
+      [4]   (0)   [1]
+         (4)   [1]
+            [5]
+
+    Round 2, and the totals:
+
+       a1    a2    a3
+          b1    b2
+             c1
+
+      [Red]   11 points    cards: 0 1 4
+      (Blue)  4 points     cards: 0 1 4
+
+    """
+}
+
 // These follow a1 1, a3 2 and a2 0 in round 1, and the same in round 2.
 table BadChange | line: Str        | reply: Str {
   unplayed      | "change 7 d1 9"  | "Move 7 hasn't been played."
