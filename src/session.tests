@@ -637,3 +637,47 @@ test "changing a move to what it was, or changing it and back, leaves no trace" 
     expect session.future(seed) == future
   }
 }
+
+// Returns a change to a person's move, with a card that was legal at the time.
+fn Session.random_change(self, edit rng: random.Rng) -> Text? {
+  at = try @random_human_move(edit rng)
+  card = random_move(@moves[at].before.round, edit rng)
+  "change {at + 1} {card.brick.name()} {card.value}"
+}
+
+// Each round so far, with single spaces, as its captures say that it should look.
+fn Session.triangles(self) -> List<Text> {
+  [@duel.first_round, some(@duel.round)].filter_map(started => {
+    round = try started
+    labels = bricks(round.board.width).map(brick => {
+      capture = round.capture_of(brick) else return brick.name()
+      if capture.player == :red { "[{capture.value}]" } else { "({capture.value})" }
+    })
+
+    labels.join(" ")
+  })
+}
+
+test "whatever a line does to a brick of either round, that round is drawn as it now is" (
+  width: Width,
+  is_computer: [Bool; 2],
+  seed: u64,
+) {
+  var rng = random.new(seed)
+  seats = is_computer.map(it_is => if it_is { Seat.easy } else { Seat.human })
+  var session = Session(width, random_dial(edit rng), seats[0], seats[1], seed)
+  session.play_on(rng.below(2 * width + 2), edit rng)
+  for _ in 0..12 {
+    line = match rng.below(6) {
+      0 => "undo"
+      1 | 2 => session.random_line(edit rng)
+      else => session.random_change(edit rng) else "board"
+    }
+
+    before = session.triangles()
+    printed = squeezed(session.exchange(line))
+    for at, triangle in session.triangles() {
+      if before.get(at) != triangle { expect printed.contains(triangle) }
+    }
+  }
+}
