@@ -27,6 +27,8 @@
     the time.
 12. Changing a move to what it already was alters nothing, not even the computer's later choices.
     Nor does a change that's refused.
+13. After an accepted change, every brick whose value or owner it altered is drawn, with its new
+    value and owner.
 
 ## Other rules
 - A duel is two rounds with the same cards. Red opens round 1, and Blue round 2. The higher total
@@ -40,7 +42,7 @@
 - An explanation uses single sums for as long as they give anything, and then elimination, for the
   brick with the shortest formula. A move that needs elimination is pointed out when it's played.
 - A long equation isn't broken to fit the terminal, even if it takes over 100 columns.
-- `why` is about the round on the screen, so the game waits after each round. An empty line counts as
+- `why` is about the current round, so the game waits after each round. An empty line counts as
   `next`.
 - A hint is the move that the `normal` level would make. It's free, and doesn't change how the
   computer plays.
@@ -68,7 +70,8 @@
   worked out afresh, and the round and the turn stay. It's free, and works between the rounds and
   after the duel.
 - A change draws the current position as `board` does, and then gives the outcome if the duel is
-  over.
+  over. Once round 2 has started, a change to a move of round 1 first draws how that round now ends,
+  even after the duel, and even if the move is the same as before.
 - A change's number is read and refused as an undo's is. Next, a new move that wasn't legal at the
   time gets the refusal that it would have got then, with the cards held then. Without its number,
   its brick or its card, the line isn't a command.

@@ -76,6 +76,9 @@ change is refused if it would leave a later move with a captured brick or a spen
     ...
     That would make move 2 illegal: a2 would already be captured.
 
+If you change a move of round 1 once round 2 has started, both rounds are drawn. But `why` only
+answers for the current round, so it can't then explain round 1's bricks.
+
 ## What's proved
 
 These hold for every width, clock and order of play. A *completion* is a way to fill in the whole
@@ -156,6 +159,8 @@ as definitions, such as whose turn it is and which bricks are in the triangle, s
 - A change's words are checked in sample duels. Random duels with changes are compared with ones in
   which every move was typed again: the reply, which later move a refusal names, and what `why` and
   `undo` then print, and `try` and `review` up to width 4.
+- When a move, an undo or a change alters a brick's value or owner, that brick's round is drawn as it
+  now is, unless an undo has discarded it. That's checked in random duels of every width.
 - Of moves that tie, `try` and `review` name the first brick, and then the lowest card.
 - A review of the largest triangle takes under ten seconds, on the slowest of 600 random duels.
 - Elimination waits until single sums give no brick at all, and then takes the shortest formula. An

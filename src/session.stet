@@ -247,7 +247,8 @@ fn Session.change(edit self, number: MoveNumber, card: Fact) -> Text {
   }
 
   if @number_refusal(number) is some(text) { return text }
-  round = @moves[number - 1].before.round
+  move = @moves[number - 1]
+  round = move.before.round
   if round.refusal(card) is some(reason) { return refusal_text(round, reason, card) }
   (moves, duel) = history.replay(@moves, @duel, number - 1, card) catch later {
     return illegal_move_text(later)
@@ -255,8 +256,14 @@ fn Session.change(edit self, number: MoveNumber, card: Fact) -> Text {
 
   @moves = moves
   @duel = duel
-  report = "Move {number} is now {card.value} on {card.brick.name()}.\n{view.position(@duel)}"
-  if @duel.is_over() { "{report}\n{view.outcome(@duel)}" } else { report }
+  var report: List<Text> = ["Move {number} is now {card.value} on {card.brick.name()}."]
+  if move.before.round_number() == 1 and @duel.first_round is some(first) {
+    report.push(view.changed_first_round(first))
+  }
+
+  report.push(view.position(@duel))
+  if @duel.is_over() { report.push(view.outcome(@duel)) }
+  report.join("\n")
 }
 
 // The move was legal once, so its brick is in the triangle.

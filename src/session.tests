@@ -476,6 +476,14 @@ test "a change works out the captures afresh, and keeps the round and the turn" 
   expect session.answer("change 2 b2 0") == """
     Move 2 is now 0 on b2.
 
+    Round 1 now ends like this:
+
+      [1]   [0]   [0]
+         [1]   (0)
+            [1]
+
+    Round 2, and the totals:
+
        a1    a2    a3
           b1    b2
              c1
@@ -603,9 +611,17 @@ test "a change gives the duel that typing every move again would, or else alters
       continue
     }
 
-    outcome = if afresh.duel.is_over() { "\n{afresh.answer("next")}" } else { "" }
-    expect reply
-      == "Move {at + 1} is now {card.value} on {card.brick.name()}.\n{afresh.answer("board")}{outcome}"
+    var expected = "Move {at + 1} is now {card.value} on {card.brick.name()}.\n"
+    if at < width and afresh.duel.round_number() == 2 {
+      var ended = typed_afresh(start, cards[..width], 1)
+      board = ended.answer("board")
+      (triangle, _) = board.cut_text("\n\n")
+      expected.add("\nRound 1 now ends like this:\n{triangle}\n\nRound 2, and the totals:\n")
+    }
+
+    expected.add(afresh.answer("board"))
+    if afresh.duel.is_over() { expected.add("\n{afresh.answer("next")}") }
+    expect reply == expected
     expect session.duel == afresh.duel and session.studied(seed) == afresh.studied(seed)
 
     // An undo may be for a move before the changed one, that very one or a later one.

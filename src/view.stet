@@ -61,6 +61,10 @@ fn brick_label(round: Round, brick: Brick) -> Text {
   marked(capture.player, "{capture.value}")
 }
 
+fn drawing(round: Round) -> Text {
+  triangle(round.board.width, brick => brick_label(round, brick))
+}
+
 pub fn cards(hand: [Value]) -> Text { hand.map(card => "{card}").join(" ") }
 
 fn standing(duel: Duel, player: Player) -> Text {
@@ -71,8 +75,12 @@ fn standing(duel: Duel, player: Player) -> Text {
 
 // The triangle, and each player's points so far and cards.
 pub fn position(duel: Duel) -> Text {
-  drawing = triangle(duel.round.board.width, brick => brick_label(duel.round, brick))
-  "\n{drawing}\n\n{standing(duel, :red)}\n{standing(duel, :blue)}\n"
+  "\n{drawing(duel.round)}\n\n{standing(duel, :red)}\n{standing(duel, :blue)}\n"
+}
+
+// Goes above round 2's position, after a change to round 1.
+pub fn changed_first_round(round: Round) -> Text {
+  "\nRound 1 now ends like this:\n\n{drawing(round)}\n\nRound 2, and the totals:"
 }
 
 pub fn round_heading(duel: Duel) -> Text {

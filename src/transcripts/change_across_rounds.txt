@@ -66,6 +66,13 @@ Round 2 of 2 takes 2 cards. Blue plays the first, and Red the last.
 Blue to play.
 Move 1 is now 3 on a2.
 
+Round 1 now ends like this:
+
+  (2)   [3]
+     (0)
+
+Round 2, and the totals:
+
    a1    a2
       b1
 

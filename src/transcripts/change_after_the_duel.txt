@@ -105,6 +105,14 @@ Blue wins the duel, 50 to 30.
 Ask why about any brick, or type quit to leave.
 Move 2 is now 9 on b2.
 
+Round 1 now ends like this:
+
+  [3]   [0]   [9]
+     [3]   (9)
+        [1]
+
+Round 2, and the totals:
+
   (7)   (7)   (10)
      [3]   [6]
         (9)
