@@ -191,3 +191,30 @@ test "the first move on the largest triangle is changed" with scenarios {
     "change 1 i1 25", "why a1", "review",
   ])
 }
+
+test "round 1 is drawn when it's changed, put back or left the same" with scenarios {
+  expect_transcript("put_back_in_round_2", "--width 3 --blue human --seed 1", [
+    "a1 4", "a2 1", "a3 1", "next", "change 2 a2 0", "why b1", "change 2 a2 1", "change 2 a2 1",
+    "change 2 a1 1", "board",
+  ])
+}
+
+test "a change says how to put it back, unless it's the same or refused" with scenarios {
+  expect_transcript("put_back", "--seed 1", [
+    "f1 4", "a6 2", "change 1 f1 0", "change 1 f1 4", "change 1 f1 4", "change 1 e2 4",
+    "change 1 f1 2", "a4 1", "review",
+  ])
+}
+
+test "the way back is written plainly, and undo doesn't take it" with scenarios {
+  expect_transcript("put_back_not_undo", "--seed 1", [
+    "f1 4", "a6 2", "a4 1", "next", " CHANGE  01 f1=0", "undo", "review",
+  ])
+}
+
+test "each change offers the move that it replaced, in either round" with scenarios {
+  expect_transcript("put_back_either_round", "--width 3 --hours 11 --blue human --seed 7", [
+    "a1 3", "a2 7", "a3 9", "change 3 c1 9", "next", "c1 9", "b1 3", "change 4 a3 7",
+    "change 1 b2 3", "a1 9", "change 3 b1 7", "change 6 a2 9", "review",
+  ])
+}
