@@ -697,3 +697,27 @@ test "whatever a line does to a brick of either round, that round is drawn as it
     }
   }
 }
+
+test "whatever a change alters, typing the command that it offers puts everything back" (
+  width: Width,
+  is_computer: [Bool; 2],
+  seed: u64,
+) {
+  var rng = random.new(seed)
+  seats = is_computer.map(it_is => if it_is { Seat.easy } else { Seat.human })
+  var session = Session(width, random_dial(edit rng), seats[0], seats[1], seed)
+  for _ in 0..3 {
+    session.play_on(rng.below(width + 2), edit rng)
+    line = session.random_change(edit rng) else continue
+    before = copy session
+    reply = session.exchange(line)
+    was_altered = session.duel != before.duel
+    expect reply.has('`') == was_altered
+    offered = reply.split('`').get(1) else continue
+
+    // The mistake stays in `session`, so that the next change may come on top of it.
+    var restored = copy session
+    expect restored.exchange(offered).contains(" is now ")
+    expect restored.duel == before.duel and restored.future(seed) == before.future(seed)
+  }
+}
