@@ -29,6 +29,8 @@
     Nor does a change that's refused.
 13. After an accepted change, every brick whose value or owner it altered is drawn, with its new
     value and owner.
+14. If I type the `change` that a change offers, as my next line, it's accepted, and everything is as
+    it was before my mistake, including the computer's later choices.
 
 ## Other rules
 - A duel is two rounds with the same cards. Red opens round 1, and Blue round 2. The higher total
@@ -69,6 +71,9 @@
   card and its brick, including the computer's and those of round 2. Hands, captures and scores are
   worked out afresh, and the round and the turn stay. It's free, and works between the rounds and
   after the duel.
+- An accepted change offers the `change` that puts the move back as it was just before, in lower
+  case, with single spaces and no leading zero. It offers none if the brick and the card are both
+  the same as before.
 - A change draws the current position as `board` does, and then gives the outcome if the duel is
   over. Once round 2 has started, a change to a move of round 1 first draws how that round now ends,
   even after the duel, and even if the move is the same as before.

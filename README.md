@@ -76,6 +76,13 @@ change is refused if it would leave a later move with a captured brick or a spen
     ...
     That would make move 2 illegal: a2 would already be captured.
 
+`undo` doesn't reverse a change, so each change says what does:
+
+    $ printf 'f1 4\na6 2\nchange 1 f1 0\n' | tmp/main --seed 1
+    ...
+    Move 1 is now 0 on f1.
+      To put it back, type `change 1 f1 4`, not `undo`.
+
 If you change a move of round 1 once round 2 has started, both rounds are drawn. But `why` only
 answers for the current round, so it can't then explain round 1's bricks.
 
@@ -159,6 +166,8 @@ as definitions, such as whose turn it is and which bricks are in the triangle, s
 - A change's words are checked in sample duels. Random duels with changes are compared with ones in
   which every move was typed again: the reply, which later move a refusal names, and what `why` and
   `undo` then print, and `try` and `review` up to width 4.
+- A change offers the right command to put it back. In random duels, that command is typed, and all
+  that follows is compared with a duel in which the change was never made.
 - When a move, an undo or a change alters a brick's value or owner, that brick's round is drawn as it
   now is, unless an undo has discarded it. That's checked in random duels of every width.
 - Of moves that tie, `try` and `review` name the first brick, and then the lowest card.

@@ -256,7 +256,7 @@ fn Session.change(edit self, number: MoveNumber, card: Fact) -> Text {
 
   @moves = moves
   @duel = duel
-  var report: List<Text> = ["Move {number} is now {card.value} on {card.brick.name()}."]
+  var report: List<Text> = [view.changed_move(number, card, move.card)]
   if move.before.round_number() == 1 and @duel.first_round is some(first) {
     report.push(view.changed_first_round(first))
   }

@@ -475,6 +475,7 @@ test "a change works out the captures afresh, and keeps the round and the turn" 
   var session = small_session(:human, ["a1 1", "a3 2", "a2 0", "next"])
   expect session.answer("change 2 b2 0") == """
     Move 2 is now 0 on b2.
+      To put it back, type `change 2 a3 2`, not `undo`.
 
     Round 1 now ends like this:
 
@@ -501,6 +502,7 @@ test "a change to round 1, made in round 2, draws round 1" {
   for line in ["a1 4", "a2 1", "a3 1", "next"] { _ = session.answer(line) }
   expect session.answer("change 2 a2 0") == """
     Move 2 is now 0 on a2.
+      To put it back, type `change 2 a2 1`, not `undo`.
 
     Round 1 now ends like this:
 
@@ -599,7 +601,7 @@ test "a change gives the duel that typing every move again would, or else alters
     at = session.random_human_move(edit rng) else continue
     card = random_move(session.moves[at].before.round, edit rng)
     var cards = session.moves.map(move => move.card)
-    cards[at] = card
+    was = replace(edit cards[at], card)
     var afresh = typed_afresh(start, cards, session.duel.round_number())
 
     before = copy session
@@ -612,6 +614,11 @@ test "a change gives the duel that typing every move again would, or else alters
     }
 
     var expected = "Move {at + 1} is now {card.value} on {card.brick.name()}.\n"
+    if card != was {
+      way_back = "change {at + 1} {was.brick.name()} {was.value}"
+      expected.add("  To put it back, type `{way_back}`, not `undo`.\n")
+    }
+
     if at < width and afresh.duel.round_number() == 2 {
       var ended = typed_afresh(start, cards[..width], 1)
       board = ended.answer("board")

@@ -106,6 +106,13 @@ pub fn tried_move(round: Round, card: Fact) -> Text {
   "{report}\n  {next.mover().title}'s richest answer is {as_typed(reply)}, for {gain}."
 }
 
+// Says what a move now is, and how to put it back if it was something else.
+pub fn changed_move(number: Int, card: Fact, was: Fact) -> Text {
+  report = "Move {number} is now {card.value} on {card.brick.name()}."
+  if card == was { return report }
+  "{report}\n  To put it back, type `change {number} {as_typed(was)}`, not `undo`."
+}
+
 // Lists every move under its round, and then each player's costliest.
 pub fn review(reviewed: [Reviewed]) -> Text {
   if reviewed.is_empty() { return "No card has been played yet." }

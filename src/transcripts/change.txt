@@ -52,6 +52,7 @@ Blue plays 1 on a2 for 6 points.
 
 Red to play.
 Move 1 is now 1 on a1.
+  To put it back, type `change 1 a1 4`, not `undo`.
 
   [1]   (1)    a3
      (2)    b2
@@ -65,6 +66,7 @@ b1 had to be 2 once Blue played 1 on a2:
   b1 = a1 + a2 = 1 + 1 = 2
 Red to play.
 Move 1 is now 4 on b2.
+  To put it back, type `change 1 a1 1`, not `undo`.
 
    a1   (1)   (3)
       b1   [4]

@@ -47,6 +47,7 @@ Blue plays 3 on a2 for 4 points.
 
 Ask why about any brick, or type next for round 2.
 Move 2 is now 0 on b1.
+  To put it back, type `change 2 a2 3`, not `undo`.
 
   [3]   (2)
      (0)
@@ -65,6 +66,7 @@ Round 2 of 2 takes 2 cards. Blue plays the first, and Red the last.
 
 Blue to play.
 Move 1 is now 3 on a2.
+  To put it back, type `change 1 a1 3`, not `undo`.
 
 Round 1 now ends like this:
 
@@ -101,6 +103,7 @@ Red plays 0 on a1 for 3 points.
 Red wins the duel, 6 to 5.
 Ask why about any brick, or type quit to leave.
 Move 4 is now 3 on a2.
+  To put it back, type `change 4 a1 0`, not `undo`.
 
   [0]   [3]
      (3)

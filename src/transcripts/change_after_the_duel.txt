@@ -104,6 +104,7 @@ Blue plays 7 on a1 for 24 points.
 Blue wins the duel, 50 to 30.
 Ask why about any brick, or type quit to leave.
 Move 2 is now 9 on b2.
+  To put it back, type `change 2 a2 7`, not `undo`.
 
 Round 1 now ends like this:
 

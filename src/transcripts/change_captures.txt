@@ -65,6 +65,7 @@ Red plays 2 on b2 for 4 points.
 
 Blue to play.
 Move 2 is now 1 on a4.
+  To put it back, type `change 2 a2 1`, not `undo`.
 
   [1]    a2    a3   (1)
       b1   [2]    b3
@@ -85,6 +86,7 @@ d1 had to be 2 once Blue played 1 on a4:
   d1 = a1 + a4 = 1 + 1 = 2
 Blue to play.
 Move 2 is now 0 on b1.
+  To put it back, type `change 2 a4 1`, not `undo`.
 
   [1]   (2)   [0]    a4
      (0)   [2]    b3

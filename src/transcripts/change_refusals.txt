@@ -102,6 +102,7 @@ Red to play.
 Type a move such as `a1 3`, a question such as `why a1`, or help.
 Red to play.
 Move 1 is now 4 on a1.
+  To put it back, type `change 1 f1 4`, not `undo`.
 
   [4]    a2    a3    a4   (4)   [2]
       b1    b2    b3    b4   (6)

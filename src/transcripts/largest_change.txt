@@ -187,6 +187,7 @@ Red plays 44 on a9 for 449 points.
 
 Ask why about any brick, or type next for round 2.
 Move 1 is now 25 on i1.
+  To put it back, type `change 1 a1 94`, not `undo`.
 
   [82]  (88)  [61]  (44)  [88]  (25)  [0]   (94)  [44]
      [73]  [52]  (8)   [35]  (16)  [25]  (94)  [41]
