@@ -218,3 +218,22 @@ test "each change offers the move that it replaced, in either round" with scenar
     "change 1 b2 3", "a1 9", "change 3 b1 7", "change 6 a2 9", "review",
   ])
 }
+
+test "a win's totals have commas, each time that it's announced" with scenarios {
+  expect_transcript("commas_in_a_win", "--width 9 --hours 97 --red easy --blue easy --seed 1", [
+    "next", "next",
+  ])
+}
+
+test "a draw's total has its comma" with scenarios {
+  expect_transcript("commas_in_a_draw", "--width 8 --hours 97 --red easy --blue easy --seed 9", [
+    "next",
+  ])
+}
+
+test "the outcome has commas after a change, and an equation has none" with scenarios {
+  expect_transcript("commas_after_a_change", "--width 6 --hours 97 --blue human --seed 4", [
+    "c2 44", "c4 44", "a1 94", "b1 88", "f1 88", "b4 25", "next", "b4 88", "d2 44", "b2 44",
+    "e1 88", "a4 25", "e2 25", "why b3", "change 6 a3 25",
+  ])
+}

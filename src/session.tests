@@ -284,9 +284,15 @@ fn Referee.notice(self, known: [Brick]) -> Text {
 
 fn Referee.outcome(self) -> Text {
   [red, blue] = @totals
-  if red > blue { return "Red wins the duel, {red} to {blue}." }
-  if blue > red { return "Blue wins the duel, {blue} to {red}." }
-  "The duel is a draw, at {red} each."
+  if red > blue {
+    return "Red wins the duel, {red.with_commas()} to {blue.with_commas()}."
+  }
+
+  if blue > red {
+    return "Blue wins the duel, {blue.with_commas()} to {red.with_commas()}."
+  }
+
+  "The duel is a draw, at {red.with_commas()} each."
 }
 
 // Has the computer move, or else types a move at random. Returns what's printed.
