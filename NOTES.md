@@ -31,6 +31,7 @@
     value and owner.
 14. If I type the `change` that a change offers, as my next line, it's accepted, and everything is as
     it was before my mistake, including the computer's later choices.
+15. From 1,000 up, a number of points has its comma wherever it's printed.
 
 ## Other rules
 - A duel is two rounds with the same cards. Red opens round 1, and Blue round 2. The higher total
@@ -43,7 +44,8 @@
   different, unless the clock has too few. 0 is a card like any other.
 - An explanation uses single sums for as long as they give anything, and then elimination, for the
   brick with the shortest formula. A move that needs elimination is pointed out when it's played.
-- A long equation isn't broken to fit the terminal, even if it takes over 100 columns.
+- A long equation isn't broken to fit the terminal, even if it takes over 100 columns. Its numbers
+  aren't points, and have no commas.
 - `why` is about the current round, so the game waits after each round. An empty line counts as
   `next`.
 - A hint is the move that the `normal` level would make. It's free, and doesn't change how the

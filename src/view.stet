@@ -166,6 +166,8 @@ fn forced_bricks(round: Round) -> Text {
 }
 
 pub fn outcome(duel: Duel) -> Text {
-  winner = duel.leader() else return "The duel is a draw, at {duel.total(:red)} each."
-  "{winner.title} wins the duel, {duel.total(winner)} to {duel.total(winner.other())}."
+  winner = duel.leader() else return "The duel is a draw, at {duel.total(:red).with_commas()} each."
+  won = duel.total(winner).with_commas()
+  lost = duel.total(winner.other()).with_commas()
+  "{winner.title} wins the duel, {won} to {lost}."
 }
