@@ -170,6 +170,8 @@ as definitions, such as whose turn it is and which bricks are in the triangle, s
   that follows is compared with a duel in which the change was never made.
 - When a move, an undo or a change alters a brick's value or owner, that brick's round is drawn as it
   now is, unless an undo has discarded it. That's checked in random duels of every width.
+- From 1,000 up, points have a comma, in a move's report, `try`, `review`, the scoreboard and the
+  outcome.
 - Of moves that tie, `try` and `review` name the first brick, and then the lowest card.
 - A review of the largest triangle takes under ten seconds, on the slowest of 600 random duels.
 - Elimination waits until single sums give no brick at all, and then takes the shortest formula. An

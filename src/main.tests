@@ -237,3 +237,20 @@ test "the outcome has commas after a change, and an equation has none" with scen
     "e1 88", "a4 25", "e2 25", "why b3", "change 6 a3 25",
   ])
 }
+
+test "a move, a try and a review have commas in their points too" with scenarios {
+  moves = "a1 94\na2 88\na3 61\na4 44\na6 88\na7 25\na8 0\ntry a9 94\na9 94\ntry a5 44\na5 44\n"
+  with_game(() => {
+    shown =
+      run_command("--width 9 --hours 97 --blue human --seed 4", input: "{moves}review\n").stdout
+    for line in [
+      "  Red's richest answer is d5 25, for 1,496 points.",
+      "Red would play 44 on a5 for 1,435 points.",
+      "Red plays 44 on a5 for 1,435 points.",
+      "   8. Blue plays 94 on a9 for 273 points. Better by 1,918 points: e1 61.",
+      "   9. Red plays 44 on a5 for 1,435 points. Better by 61 points: d5 25.",
+    ] {
+      expect shown.contains("\n{line}\n")
+    }
+  })
+}
