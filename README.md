@@ -132,6 +132,8 @@ triangle that satisfies every sum and keeps the cards played so far.
   all the later ones are legal. Every other move keeps its player, its card and its brick, and the
   round and the turn stay.
 - A refused change alters nothing, and nor does changing a move to what it was.
+- Changing a move and then changing it straight back leaves everything as it was, even the
+  computer's random numbers. That a change offers the right command for this is only tested.
 - Each recorded move is judged exactly when at most three more can follow it in its round. Nothing
   beats a move that's judged best. A better move is legal, is better by just the difference that's
   given, and can't be beaten itself.

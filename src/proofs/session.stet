@@ -1,4 +1,5 @@
-// Why an undo puts everything back, and a change to the same card alters nothing.
+// Why an undo or a second change puts everything back, and a change to the same card alters
+// nothing.
 part of session
 
 // A person's move, the computer's reply if there is one, and an undo leave no trace in the session.
@@ -21,5 +22,22 @@ pub fn same_card_leaves_no_trace(start: Session, number: MoveNumber) -> ProofOnl
   card = start.moves[number - 1].card
   var session = copy start
   _ = session.change(number, card)
+  proof_only(identical(session, start))
+}
+
+// After any change, the computer doesn't move, and changing the move back leaves no trace.
+pub fn change_back_leaves_no_trace(
+  start: Session,
+  number: MoveNumber,
+  card: Fact,
+) -> ProofOnly<Bool> {
+  proved require 1 <= number <= start.moves.size and start.awaits_a_line()
+  claim succeeds and result
+
+  was = start.moves[number - 1].card
+  var session = copy start
+  _ = session.change(number, card)
+  _ = session.computer_turn()
+  _ = session.change(number, was)
   proof_only(identical(session, start))
 }
