@@ -28,10 +28,13 @@ started=$(date +%s)
 [ $(($(date +%s) - started)) -lt 10 ]
 [ "$(grep -Ec 'Best\.$|Better by' reviewed)" = 8 ]
 
-# Changing that duel's first move plays all 18 again. Changing it back gives the same review.
+# Changing that duel's first move plays all 18 again, and draws round 1. Changing it back, as the
+# reply offers, gives the same review.
 printf "${round}next\n${round}change 1 a1 63\nchange 1 e3 63\nreview\n" > duel
 "$PROGRAM" --width 9 --hours 97 --blue human --seed 95 < duel > changed
 [ "$(grep -c '^Move 1 is now' changed)" = 2 ]
+[ "$(grep -c '^Round 1 now ends like this:$' changed)" = 2 ]
+grep -Fqx '  To put it back, type `change 1 e3 63`, not `undo`.' changed
 [ "$(sed -n '/^Round 1$/,$p' changed)" = "$(sed -n '/^Round 1$/,$p' reviewed)" ]
 
 # Bytes that aren't text, and a very long line.
