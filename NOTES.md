@@ -1,12 +1,7 @@
 # Notes
 
 ## Open questions about the spec
-- What should a `change` do if it makes a later move illegal, because that move's brick would
-  already be captured, or its card already spent? The ticket says that every later move stays, but
-  playing that one would break rules 1 to 4 or 7, and dropping it would lose a move. So the change
-  is refused, and names the first such move: `That would make move 3 illegal: b1 would already be
-  captured.` or `That would make move 3 illegal: Red would have no 4 left.` That goes even for a
-  brick that would already have the card's value. `undo` is still there for these.
+None.
 
 ## Rules that must always hold
 1. A brick is captured exactly when all completions of the triangle give it the same value.
@@ -82,8 +77,12 @@
 - A change's number is read and refused as an undo's is. Next, a new move that wasn't legal at the
   time gets the refusal that it would have got then, with the cards held then. Without its number,
   its brick or its card, the line isn't a command.
+- A change that would make a later move illegal is refused, and names the first such move: `That
+  would make move 3 illegal: b1 would already be captured.` or `That would make move 3 illegal: Red
+  would have no 4 left.` That goes even for a brick that would already have the card's value.
 - A change isn't a move, so `undo` doesn't reverse it. It doesn't touch the computer's random
   choices either: they go on from where they were, and aren't drawn again for the moves that stay.
+  So it may break a tie differently than if the new move had been played at the time.
 - Commands ignore case and extra spaces. `b2=5` is a move too, even after `try` or `change 2`, `?`
   is `help`, and `q` and `exit` are `quit`. A line with an `=` anywhere else isn't a command.
 - A typed line may be of any length.

@@ -67,3 +67,8 @@ The two points above are still open. The first two here follow from rules in NOT
 3. **The outcome writes large totals without the comma that the scoreboard has.** With
    `--width 9 --hours 97 --red easy --blue easy --seed 1` and `next`, the scoreboard says
    `2,995 points`, and then comes `Blue wins the duel, 2995 to 2855.` The numbers are right.
+
+## 2027-01-09, the owner's answers
+
+None of the five points above is still open. The first review's two are right as they are, and the
+second review's three have been fixed. `why` still answers only for the current round.
