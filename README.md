@@ -76,7 +76,7 @@ change is refused if it would leave a later move with a captured brick or a spen
     ...
     That would make move 2 illegal: a2 would already be captured.
 
-`undo` doesn't reverse a change, so each change says what does:
+`undo` doesn't reverse a change, so a change tells you what to type to put the move back:
 
     $ printf 'f1 4\na6 2\nchange 1 f1 0\n' | tmp/main --seed 1
     ...
@@ -170,8 +170,8 @@ as definitions, such as whose turn it is and which bricks are in the triangle, s
   `undo` then print, and `try` and `review` up to width 4.
 - A change offers the right command to put it back. In random duels, that command is typed, and all
   that follows is compared with a duel in which the change was never made.
-- When a move, an undo or a change alters a brick's value or owner, that brick's round is drawn as it
-  now is, unless an undo has discarded it. That's checked in random duels of every width.
+- When a move, an undo or a change alters a brick's value or owner, that brick's round is drawn as
+  it now is, unless an undo has discarded it. That's checked in random duels of every width.
 - From 1,000 up, points have a comma, in a move's report, `try`, `review`, the scoreboard and the
   outcome.
 - Of moves that tie, `try` and `review` name the first brick, and then the lowest card.
