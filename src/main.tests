@@ -11,20 +11,28 @@ test "a setting that can't be played is refused" with scenarios {
     }
 
     for arguments in ["--hours 1", "--hours 101", "--width 1", "--width 10", "--blue clever"] {
-      expect run_command(arguments).exit_code == 2
+      (option, _) = arguments.cut(' ')
+      refused = run_command(arguments)
+      expect refused.exit_code == 2 and refused.stdout == "" and refused.stderr.contains(option)
     }
   })
 }
 
 test "--help lists the options, and doesn't start a game" with scenarios {
   with_game(() => {
-    shown = run_command("--help", input: "quit\n")
-    expect shown.exit_code == 0 and shown.stderr == ""
-    expect shown.stdout.starts_with("usage: bricks [options]\n")
-    expect shown.stdout.ends_with("\n  -h, --help\n")
-    for option in ["--width", "--hours", "--red", "--blue", "--seed"] {
-      expect shown.stdout.contains("\n  {option} ")
-    }
+    usage = """
+      usage: bricks [options]
+      A number duel on a triangle of sums.
+        --width N    bricks in the top row (2 to 9) (6 by default)
+        --hours N    hours on the clock, which has to be prime (2 to 99) (7 by default)
+        --red NAME   who plays Red (one of human, easy, normal, hard) (human by default)
+        --blue NAME  who plays Blue (one of human, easy, normal, hard) (normal by default)
+        --seed N     repeats a deal, and the computer's choices
+        -h, --help
+
+      """
+    expect run_command("--help", input: each("", "quit\n"))
+      == CommandResult { exit_code: 0, stdout: usage }
   })
 }
 
@@ -89,11 +97,36 @@ test "each option reaches the game" with scenarios {
 const transcripts = embed "transcripts/"
 
 fn expect_transcript(name: Str, arguments: Str, lines: [Str]) {
+  expect_transcript_of_input(name, arguments, "{lines.join("\n")}\n")
+}
+
+fn expect_transcript_of_input(name: Str, arguments: Str, input: Str) {
   (_, bytes) = transcripts.first_where(file => file.0 == "{name}.txt") else panic("no {name}.txt")
   with_game(() => {
-    expect run_command(arguments, input: "{lines.join("\n")}\n")
+    expect run_command(arguments, input: input)
       == CommandResult { exit_code: 0, stdout: bytes.utf8_lossy() }
   })
+}
+
+test "a line at the edge of being a move, and the short commands" with scenarios {
+  expect_transcript("edges_of_a_move", "--width 3 --blue human --seed 1", [
+    "a1 98", "a1 99", "a9 0", "i2 0", "why d1", "why j1", "=", "next", "", "b1 = 04", "?", "q",
+    "board",
+  ])
+}
+
+test "a line may end with CR LF, and the last needs no ending" with scenarios {
+  expect_transcript_of_input(
+    "line_endings",
+    "--width 2 --hours 3 --blue human --seed 1",
+    "a1 2\r\nb1\t0\r\nhint\r\na2 0\r\ntry a2 0\r\n\r\na2 2\r\na1 2\r\n\r\nexit",
+  )
+}
+
+test "a capture across eight rows is tried, played, explained and changed away" with scenarios {
+  expect_transcript("distant_capture", "--width 8 --blue human --seed 1", [
+    "a1 4", "try a8 6", "a8 6", "why h1", "change 2 a2 6", "why h1", "undo 1",
+  ])
 }
 
 test "try shows a move and its richest answer, or the move's refusal" with scenarios {
@@ -169,6 +202,13 @@ test "a change is refused, or keeps the computer's moves" with scenarios {
     "f1 4", "a6 2", "change 2 a1 1", "change 5 a1 1", "change 0 a1 1", "change 3 e1 1",
     "change 3 a1 4", "change 3 a7 1", "change 3", "change a1 1", "change 100 a1 1", "change 1 a1 4",
     "a4 0", "review",
+  ])
+}
+
+test "Blue changes moves of both rounds against the computer" with scenarios {
+  expect_transcript("change_by_blue", "--width 3 --hours 5 --red normal --blue human --seed 2", [
+    "hint", "a1 2", "next", "b1 3", "change 2 a3 0", "change 5 a1 0", "change 4 b1 2", "undo",
+    "review",
   ])
 }
 
