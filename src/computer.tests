@@ -1,11 +1,4 @@
-import ./helpers { dial_of, fact, random_move }
-
-// Tries every card on every brick, and lets the rules say which are allowed.
-fn allowed_moves(round: Round) -> List<Fact> {
-  bricks(round.board.width)
-    .flat_map(brick => List.filled_by(round.board.dial.hours, value => Fact { brick, value }))
-    .filter(card => round.refusal(card) is none)
-}
+import ./helpers { allowed_moves, dial_of, fact, random_move }
 
 // The mover's lead after this card and the best replies, with nothing skipped.
 fn plain_lead(round: Round, card: Fact, depth: Int) -> Int {

@@ -11,6 +11,9 @@ pub fn named(name: Str) -> Brick { Brick.from_name(name) else panic("no brick is
 
 pub fn fact(name: Str, value: Value) -> Fact { Fact { brick: named(name), value } }
 
+// A move as a player would type it. This is the tests' own spelling, and not the view's.
+pub fn spelled(card: Fact) -> Text { "{card.brick.name()} {card.value}" }
+
 pub fn board_with(width: Width, hours: Hours, cards: [Fact]) -> Board {
   var board = Board(width, dial_of(hours))
   for card in cards { board = board.with_card(card) }
@@ -58,6 +61,13 @@ pub fn round_with(width: Width, hours: Hours, cards: [Fact]) -> Round {
 // Small clocks make the most coincidences, and large ones the longest numbers.
 pub fn random_dial(edit rng: random.Rng) -> Dial {
   dial_of(rng.choice([Hours(2), 3, 5, 7, 11, 97]) else panic("no clock"))
+}
+
+// Tries every card on every brick, in the order that breaks ties, and keeps what the rules allow.
+pub fn allowed_moves(round: Round) -> List<Fact> {
+  bricks(round.board.width)
+    .flat_map(brick => List.filled_by(round.board.dial.hours, value => Fact { brick, value }))
+    .filter(card => round.refusal(card) is none)
 }
 
 pub fn random_move(round: Round, edit rng: random.Rng) -> Fact {

@@ -1,14 +1,25 @@
 import ./board { Board }
 import ./dial { Hours }
-import ./helpers { dial_of, named, random_dial, random_move, reached_by_single_sums }
+import ./helpers { dial_of, named, random_dial, random_move, reached_by_single_sums, spelled }
 import ./round { Player }
 import ./wall { bricks }
 
+// Returns the session once these lines have been typed, and the computer has replied to each.
+fn after_lines(start: Session, lines: [Str]) -> Session {
+  var session = copy start
+  for line in lines { _ = session.exchange(line) }
+  session
+}
+
 // On a 3-hour clock, each hand has a 0, a 1 and a 2.
 fn small_session(blue: Seat, lines: [Str]) -> Session {
-  var session = Session(3, dial_of(3), :human, blue, 0)
-  for line in lines { _ = session.answer(line) }
-  session
+  after_lines(Session(3, dial_of(3), :human, blue, 0), lines)
+}
+
+// Red's seat and then Blue's has a person, or else the computer at its quickest level.
+fn seated_session(width: Width, dial: Dial, is_computer: [Bool; 2], seed: u64) -> Session {
+  seats = is_computer.map(it_is => if it_is { Seat.easy } else { Seat.human })
+  Session(width, dial, seats[0], seats[1], seed)
 }
 
 table Mistake | line: Str | reply: Str {
@@ -85,8 +96,7 @@ fn openings(seat: Seat, hours: Hours, deal: u64, tries: Size) -> Set<Text> {
     var session = Session(5, dial_of(hours), seat, :human, deal)
     session.rng = random.new(seed)
     _ = session.computer_turn()
-    card = session.duel.round.board.played[0]
-    "{card.brick.name()} {card.value}"
+    spelled(session.duel.round.board.played[0])
   }))
 }
 
@@ -96,7 +106,8 @@ fn openings(seat: Seat, hours: Hours, deal: u64, tries: Size) -> Set<Text> {
 //   3      0 1 1 2   any 2     e1       b2, b3, c2  a3, b2, b3, c1 to c3  a1 to a5
 //   5      0 2 3 4   any 4     e1       e1          c2                    a1, a5, d1, d2, e1
 test "the easy, normal and hard seats look exactly 1, 2 and 4 cards ahead" {
-  expect openings(:easy, 3, 0, 200) == Set.of(bricks(5).map(brick => "{brick.name()} 2"))
+  expect openings(:easy, 3, 0, 200)
+    == Set.of(bricks(5).map(brick => spelled(Fact { brick, value: 2 })))
   expect openings(:normal, 3, 0, 5) == Set.of<Text>(["e1 2"])
   expect openings(:hard, 5, 2, 2) == Set.of<Text>(["c2 4"])
 }
@@ -127,7 +138,7 @@ type Typed =
 fn Typed.line(self) -> Text {
   words = ["hint", "review", "undo", "board", "next", "help"]
   match self {
-    :move(place, number) => "{bricks(4)[place % 10].name()} {number % 4}"
+    :move(place, number) => spelled(Fact { brick: bricks(4)[place % 10], value: number % 4 })
     :try_out(place, number) => "try {Typed.move(place, number).line()}"
     :why(place) => "why {bricks(4)[place % 10].name()}"
     :undo(number) => "undo {number % 8}"
@@ -192,7 +203,7 @@ test "a review lists each round that has a move, and then each player's costlies
   var session = small_session(:human, [])
   expect session.answer("review") == "No card has been played yet."
 
-  for line in ["a1 1", "a3 2", "a2 0", "next"] { _ = session.answer(line) }
+  session = after_lines(session, ["a1 1", "a3 2", "a2 0", "next"])
   first_round = """
     Round 1
        1. Red plays 1 on a1 for 1 point. Better by 2 points: a1 2.
@@ -259,12 +270,13 @@ fn Referee.trial(self, player: Player, card: Fact) -> Text {
   for brick in bricks(@board.width).filter(brick => not tried.owners.has(brick)) {
     for value in tried.hands[Int(opponent)].sorted() {
       var answered = copy tried
-      _ = answered.record(opponent, Fact { brick, value })
+      reply = Fact { brick, value }
+      _ = answered.record(opponent, reply)
       points = answered.totals[Int(opponent)] - tried.totals[Int(opponent)]
       if points > most {
         most = points
         answer =
-          " {opponent.title}'s richest answer is {brick.name()} {value}, for {points_text(points)}."
+          " {opponent.title}'s richest answer is {spelled(reply)}, for {points_text(points)}."
       }
     }
   }
@@ -296,14 +308,14 @@ fn Referee.outcome(self) -> Text {
 }
 
 // Has the computer move, or else types a move at random. Returns what's printed.
-fn Session.take_turn(edit self, player: Player, seat: Seat, edit rng: random.Rng) -> Text {
+fn Session.take_turn(edit self, player: Player, is_computer: Bool, edit rng: random.Rng) -> Text {
   report = @computer_turn()
-  expect (report is none) == (seat == :human)
+  expect (report is not none) == is_computer
   if report is some(text) { return text }
 
   expect @prompt() == "{player.title} to play."
   card = random_move(@duel.round, edit rng)
-  typed = @answer("{card.brick.name()} {card.value}")
+  typed = @answer(spelled(card))
   expect @duel.round.board.played.last() == card
   typed
 }
@@ -315,8 +327,7 @@ test "a referee agrees with all that's printed in a duel of any size" (
 ) {
   var rng = random.new(seed)
   dial = random_dial(edit rng)
-  seats = is_computer.map(it_is => if it_is { Seat.easy } else { Seat.human })
-  var session = Session(width, dial, seats[0], seats[1], seed)
+  var session = seated_session(width, dial, is_computer, seed)
   dealt = session.duel.round.hand(:red).map(card => Int(card))
   var totals = [0, 0]
   for (number, order) in [(1, [Player.red, :blue]), (2, [Player.blue, :red])] {
@@ -336,13 +347,12 @@ test "a referee agrees with all that's printed in a duel of any size" (
 
     for turn in 0..width {
       player = order[turn % 2]
-      if seats[Int(player)] == :human {
+      if not is_computer[Int(player)] {
         tried = random_move(session.duel.round, edit rng)
-        expect squeezed(session.answer("try {tried.brick.name()} {tried.value}"))
-          == referee.trial(player, tried)
+        expect squeezed(session.answer("try {spelled(tried)}")) == referee.trial(player, tried)
       }
 
-      report = session.take_turn(player, seats[Int(player)], edit rng)
+      report = session.take_turn(player, is_computer[Int(player)], edit rng)
       card = session.duel.round.board.played[turn]
       known = referee.owners.keys() + [card.brick]
       announced = referee.record(player, card)
@@ -351,7 +361,7 @@ test "a referee agrees with all that's printed in a duel of any size" (
         == squeezed("{announced} {referee.notice(known)} {referee.position()} {ending}")
 
       // Questions have to wait while it's the computer's turn.
-      if turn < width - 1 and seats[Int(player.other())] != :human { continue }
+      if turn < width - 1 and is_computer[Int(player.other())] { continue }
       expect squeezed(session.answer("board")) == squeezed(referee.position())
 
       // explain.tests checks the answer itself.
@@ -395,25 +405,25 @@ test "going back to round 2's first move stays in it, and going further discards
 // A line that took the duel forward, with the move's number if it was a move.
 data Kept { line: Text, number: Int? }
 
-// Plays just these lines, in a session that never takes anything back.
-fn replayed(start: Session, kept: [Kept]) -> Session {
-  var session = copy start
-  for step in kept { _ = session.exchange(step.line) }
-  session
+// A hint, a try and a review search, which is slow on a wide triangle in a test.
+fn Session.is_quick_to_search(self) -> Bool { @duel.round.board.width <= 4 }
+
+// These ask for the position, and about a brick at random.
+fn Session.quick_questions(self, edit rng: random.Rng) -> List<Text> {
+  asked = rng.choice(bricks(@duel.round.board.width)) else panic("no brick")
+  ["board", "why {asked.name()}"]
 }
 
 // Returns all that's printed if the duel is played out at random, with questions on the way.
-fn Session.future(self, seed: u64) -> List<Text> {
+fn Session.printed_to_the_end(self, seed: u64) -> List<Text> {
   var session = copy self, rng = random.new(seed), printed = List<Text>()
 
-  // These two search, which is slow on a wide triangle in a test.
-  if @duel.round.board.width <= 4 {
+  if @is_quick_to_search() {
     printed += [session.answer("hint"), session.answer("review")]
   }
 
   loop {
-    asked = rng.choice(bricks(@duel.round.board.width)) else panic("no brick")
-    for line in ["board", "why {asked.name()}"] { printed.push(session.exchange(line)) }
+    for line in @quick_questions(edit rng) { printed.push(session.exchange(line)) }
     if session.duel.is_over() { break }
     printed.push(session.exchange(session.random_line(edit rng)))
   }
@@ -425,8 +435,7 @@ fn Session.future(self, seed: u64) -> List<Text> {
 // Returns a line that takes the duel forward.
 fn Session.random_line(self, edit rng: random.Rng) -> Text {
   if @duel.round.is_over() { return "next" }
-  card = random_move(@duel.round, edit rng)
-  "{card.brick.name()} {card.value}"
+  spelled(random_move(@duel.round, edit rng))
 }
 
 fn Session.cards_played(self) -> Int {
@@ -439,8 +448,7 @@ test "after any undos, a duel goes on as one in which those moves were never pla
   seed: u64,
 ) {
   var rng = random.new(seed)
-  seats = is_computer.map(it_is => if it_is { Seat.easy } else { Seat.human })
-  var start = Session(width, random_dial(edit rng), seats[0], seats[1], seed)
+  var start = seated_session(width, random_dial(edit rng), is_computer, seed)
   while start.computer_turn() is not none {}
   var session = copy start, kept = List<Kept>()
   for _ in 0..3 {
@@ -455,7 +463,7 @@ test "after any undos, a duel goes on as one in which those moves were never pla
       _ = session.exchange(line)
     }
 
-    if width <= 4 { _ = session.answer("review") }
+    if session.is_quick_to_search() { _ = session.answer("review") }
     asked = if rng.chance(0.3) { none } else { some(rng.below(session.cards_played() + 2)) }
     at = kept.find_last_where(
       step => step.number is not none and (asked is none or step.number == asked)
@@ -473,7 +481,8 @@ test "after any undos, a duel goes on as one in which those moves were never pla
       expect reply == "There's no move to take back."
     }
 
-    expect session.future(seed) == replayed(start, kept).future(seed)
+    never_undone = after_lines(start, kept.map(step => step.line[..]))
+    expect session.printed_to_the_end(seed) == never_undone.printed_to_the_end(seed)
   }
 }
 
@@ -504,8 +513,8 @@ test "a change works out the captures afresh, and keeps the round and the turn" 
 }
 
 test "a change to round 1, made in round 2, draws round 1" {
-  var session = Session(3, dial_of(7), :human, :human, 1)
-  for line in ["a1 4", "a2 1", "a3 1", "next"] { _ = session.answer(line) }
+  var session =
+    after_lines(Session(3, dial_of(7), :human, :human, 1), ["a1 4", "a2 1", "a3 1", "next"])
   expect session.answer("change 2 a2 0") == """
     Move 2 is now 0 on a2.
       To put it back, type `change 2 a2 1`, not `undo`.
@@ -547,7 +556,8 @@ test "a refused change is explained, and alters nothing" {
   var session = small_session(:human, ["a1 1", "a3 2", "a2 0", "next", "a1 1", "a3 2", "a2 0"])
   before = session
   expect session.answer(bad.line) == bad.reply
-  expect session.duel == before.duel and session.future(0) == before.future(0)
+  expect session.duel == before.duel
+    and session.printed_to_the_end(0) == before.printed_to_the_end(0)
 }
 
 test "the computer's move can't be changed, or made illegal" {
@@ -561,10 +571,10 @@ test "the computer's move can't be changed, or made illegal" {
 
 // Has two people type these cards from the start, and go on into `last_round`. If one of the cards
 // is refused, it stops there.
-fn typed_afresh(start: Session, cards: [Fact], last_round: Int) -> Session {
+fn retyped_by_two_people(start: Session, cards: [Fact], last_round: Int) -> Session {
   var session = Session { ..start, red: :human, blue: :human }
   for at, card in cards {
-    _ = session.answer("{card.brick.name()} {card.value}")
+    _ = session.answer(spelled(card))
     if session.cards_played() == at { break }
     if last_round == 2 and session.duel.is_between_rounds() { _ = session.answer("next") }
   }
@@ -572,12 +582,12 @@ fn typed_afresh(start: Session, cards: [Fact], last_round: Int) -> Session {
   session
 }
 
-// Returns the answers to some questions about the duel as it stands.
-fn Session.studied(self, seed: u64) -> List<Text> {
+// Returns the answers to some questions about the duel as it stands. Nobody moves, so these don't
+// depend on who has each seat.
+fn Session.answers_without_moving(self, seed: u64) -> List<Text> {
   var session = copy self, rng = random.new(seed)
-  asked = rng.choice(bricks(@duel.round.board.width)) else panic("no brick")
-  var lines: List<Text> = ["board", "why {asked.name()}"]
-  if @duel.round.board.width <= 4 { lines += ["try {@random_line(edit rng)}", "review"] }
+  var lines = @quick_questions(edit rng)
+  if @is_quick_to_search() { lines += ["try {@random_line(edit rng)}", "review"] }
   lines.map(line => session.answer(line))
 }
 
@@ -599,8 +609,7 @@ test "a change gives the duel that typing every move again would, or else alters
   seed: u64,
 ) {
   var rng = random.new(seed)
-  seats = is_computer.map(it_is => if it_is { Seat.easy } else { Seat.human })
-  start = Session(width, random_dial(edit rng), seats[0], seats[1], seed)
+  start = seated_session(width, random_dial(edit rng), is_computer, seed)
   var session = copy start
   for _ in 0..3 {
     session.play_on(rng.below(width + 2), edit rng)
@@ -608,25 +617,26 @@ test "a change gives the duel that typing every move again would, or else alters
     card = random_move(session.moves[at].before.round, edit rng)
     var cards = session.moves.map(move => move.card)
     was = replace(edit cards[at], card)
-    var afresh = typed_afresh(start, cards, session.duel.round_number())
+    var afresh = retyped_by_two_people(start, cards, session.duel.round_number())
 
     before = copy session
-    reply = session.answer("change {at + 1} {card.brick.name()} {card.value}")
+    reply = session.answer("change {at + 1} {spelled(card)}")
     expect session.prompt() == before.prompt()
     if afresh.cards_played() < cards.size {
       expect reply.starts_with("That would make move {afresh.cards_played() + 1} illegal: ")
-      expect session.duel == before.duel and session.future(seed) == before.future(seed)
+      expect session.duel == before.duel
+        and session.printed_to_the_end(seed) == before.printed_to_the_end(seed)
       continue
     }
 
     var expected = "Move {at + 1} is now {card.value} on {card.brick.name()}.\n"
     if card != was {
-      way_back = "change {at + 1} {was.brick.name()} {was.value}"
+      way_back = "change {at + 1} {spelled(was)}"
       expected.add("  To put it back, type `{way_back}`, not `undo`.\n")
     }
 
     if at < width and afresh.duel.round_number() == 2 {
-      var ended = typed_afresh(start, cards[..width], 1)
+      var ended = retyped_by_two_people(start, cards[..width], 1)
       board = ended.answer("board")
       (triangle, _) = board.cut_text("\n\n")
       expected.add("\nRound 1 now ends like this:\n{triangle}\n\nRound 2, and the totals:\n")
@@ -635,13 +645,15 @@ test "a change gives the duel that typing every move again would, or else alters
     expected.add(afresh.answer("board"))
     if afresh.duel.is_over() { expected.add("\n{afresh.answer("next")}") }
     expect reply == expected
-    expect session.duel == afresh.duel and session.studied(seed) == afresh.studied(seed)
+    expect session.duel == afresh.duel
+      and session.answers_without_moving(seed) == afresh.answers_without_moving(seed)
 
     // An undo may be for a move before the changed one, that very one or a later one.
     var undone = copy session
     number = (session.random_human_move(edit rng) else panic("a person has moved")) + 1
     expect undone.answer("undo {number}") == afresh.answer("undo {number}")
-    expect undone.duel == afresh.duel and undone.studied(seed) == afresh.studied(seed)
+    expect undone.duel == afresh.duel
+      and undone.answers_without_moving(seed) == afresh.answers_without_moving(seed)
   }
 }
 
@@ -651,19 +663,17 @@ test "changing a move to what it was, or changing it and back, leaves no trace" 
   seed: u64,
 ) {
   var rng = random.new(seed)
-  (red, blue) = if is_red_a_person { (Seat.human, Seat.easy) } else { (Seat.easy, Seat.human) }
-  var session = Session(width, random_dial(edit rng), red, blue, seed)
+  is_computer = [not is_red_a_person, is_red_a_person]
+  var session = seated_session(width, random_dial(edit rng), is_computer, seed)
   session.play_on(1 + rng.below(width + 1), edit rng)
   at = session.random_human_move(edit rng) else panic("a person has moved")
   card = session.moves[at].card
   other = random_move(session.moves[at].before.round, edit rng)
-  future = session.future(seed)
+  unchanged = session.printed_to_the_end(seed)
   for cards in [[card, card], [other, card]] {
-    for typed in cards {
-      _ = session.answer("change {at + 1} {typed.brick.name()} {typed.value}")
-    }
+    for typed in cards { _ = session.answer("change {at + 1} {spelled(typed)}") }
 
-    expect session.future(seed) == future
+    expect session.printed_to_the_end(seed) == unchanged
   }
 }
 
@@ -671,7 +681,7 @@ test "changing a move to what it was, or changing it and back, leaves no trace" 
 fn Session.random_change(self, edit rng: random.Rng) -> Text? {
   at = try @random_human_move(edit rng)
   card = random_move(@moves[at].before.round, edit rng)
-  "change {at + 1} {card.brick.name()} {card.value}"
+  "change {at + 1} {spelled(card)}"
 }
 
 // Each round so far, with single spaces, as its captures say that it should look.
@@ -693,8 +703,7 @@ test "whatever a line does to a brick of either round, that round is drawn as it
   seed: u64,
 ) {
   var rng = random.new(seed)
-  seats = is_computer.map(it_is => if it_is { Seat.easy } else { Seat.human })
-  var session = Session(width, random_dial(edit rng), seats[0], seats[1], seed)
+  var session = seated_session(width, random_dial(edit rng), is_computer, seed)
   session.play_on(rng.below(2 * width + 2), edit rng)
   for _ in 0..12 {
     line = match rng.below(6) {
@@ -717,8 +726,7 @@ test "whatever a change alters, typing the command that it offers puts everythin
   seed: u64,
 ) {
   var rng = random.new(seed)
-  seats = is_computer.map(it_is => if it_is { Seat.easy } else { Seat.human })
-  var session = Session(width, random_dial(edit rng), seats[0], seats[1], seed)
+  var session = seated_session(width, random_dial(edit rng), is_computer, seed)
   for _ in 0..3 {
     session.play_on(rng.below(width + 2), edit rng)
     line = session.random_change(edit rng) else continue
@@ -731,6 +739,7 @@ test "whatever a change alters, typing the command that it offers puts everythin
     // The mistake stays in `session`, so that the next change may come on top of it.
     var restored = copy session
     expect restored.exchange(offered).contains(" is now ")
-    expect restored.duel == before.duel and restored.future(seed) == before.future(seed)
+    expect restored.duel == before.duel
+      and restored.printed_to_the_end(seed) == before.printed_to_the_end(seed)
   }
 }

@@ -1,15 +1,8 @@
 import random
 import ./dial { Dial, Value }
-import ./helpers { dial_of, fact, random_dial, random_move }
+import ./helpers { allowed_moves, dial_of, fact, random_dial, random_move }
 import ./duel { Duel }
-import ./wall { Width, bricks }
-
-// Tries every card on every brick, in the order that breaks ties.
-fn allowed_moves(round: Round) -> List<Fact> {
-  bricks(round.board.width)
-    .flat_map(brick => List.filled_by(round.board.dial.hours, value => Fact { brick, value }))
-    .filter(card => round.refusal(card) is none)
-}
+import ./wall { Width }
 
 // The mover's lead at the round's end, with every way of getting there played out.
 fn plain_worth(round: Round, card: Fact) -> Int {
