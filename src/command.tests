@@ -1,4 +1,4 @@
-import ./helpers { fact, named }
+import ./helpers { fact, named, squeezed }
 
 expect parse(each("b2 5", "  B2   5 ", "b2=5", "b2 = 05", "b2\t5")) == :play(fact("b2", 5))
 expect parse(each("try b2 5", " TRY  b2=5", "try\tb2 = 05")) == :try_out(fact("b2", 5))
@@ -85,7 +85,7 @@ test "a line with a stray key in it is a command only if it still spells one" {
       // Another digit can make another move.
       if u8(key).is_digit() { continue }
       typed = "{line[..at]}{Char(u8(key))}{line[at..]}"
-      expect parse(typed) == known.get(typed.lower_ascii().words().list().join(" "))
+      expect parse(typed) == known.get(squeezed(typed.lower_ascii()))
     }
   }
 }

@@ -1,6 +1,6 @@
 import random
 import ./board { Fact }
-import ./helpers { fact, named, random_history, reached_by_single_sums, round_with }
+import ./helpers { fact, named, random_history, reached_by_single_sums, round_with, squeezed }
 import ./wall { Width, bricks }
 
 test "a single sum is shown with its values" {
@@ -167,7 +167,7 @@ test "every printed explanation checks out by hand, at any size" (width: Width, 
       text = why(finished, goal.brick)
       expect why(round, goal.brick) == text
 
-      lines = text.replace("\n     = ", " = ").lines().map(line => line.words().list().join(" "))
+      lines = text.replace("\n     = ", " = ").lines().map(line => squeezed(line))
       expect lines[0] == "{goal.brick.name()} had to be {goal.value} once {played}:"
       check_chain(lines[1..], goal, earlier + [card], round.board)
     }

@@ -14,6 +14,9 @@ pub fn fact(name: Str, value: Value) -> Fact { Fact { brick: named(name), value 
 // A move as a player would type it. This is the tests' own spelling, and not the view's.
 pub fn spelled(card: Fact) -> Text { "{card.brick.name()} {card.value}" }
 
+// Returns the words, with single spaces between them.
+pub fn squeezed(text: Str) -> Text { text.words().list().join(" ") }
+
 pub fn board_with(width: Width, hours: Hours, cards: [Fact]) -> Board {
   var board = Board(width, dial_of(hours))
   for card in cards { board = board.with_card(card) }

@@ -23,10 +23,10 @@ pub table Seat | level: Level? {
 }
 
 pub type Session {
-  duel: Duel,
-  moves: List<Move> = [],  // These run through both rounds, so move 1 is at 0.
-  red: Seat,
-  blue: Seat,
+  pub readonly duel: Duel,
+  pub readonly moves: List<Move> = [],  // These run through both rounds, so move 1 is at 0.
+  pub readonly red: Seat,
+  pub readonly blue: Seat,
   rng: random.Rng,
   pub readonly has_quit: Bool = false,
 }
