@@ -161,7 +161,7 @@ test "a change gives the duel that typing every move again would, or else alters
     session.play_on(rng.below(width + 2), edit rng)
     at = session.random_human_move(edit rng) else continue
     card = random_move(session.moves[at].before.round, edit rng)
-    var cards = session.moves.map(move => move.card)
+    var cards = session.moves.map(recorded => recorded.card)
     was = replace(edit cards[at], card)
     var afresh = retyped_until_refused(two_people, cards, session.duel.round_number())
 

@@ -47,13 +47,13 @@ pub spec fn is_best(round: Round, card: Fact, depth: Int) -> Bool {
 
 // With perfect play after this card, its player ends the round just this far ahead.
 pub spec fn is_worth(round: Round, card: Fact, lead: Int) -> Bool {
-  secures(round, card, round.cards_left(), lead)
-    and not secures(round, card, round.cards_left(), lead + 1)
+  secures(round, card, round.moves_left(), lead)
+    and not secures(round, card, round.moves_left(), lead + 1)
 }
 
 // No move is worth more than this.
 pub spec fn nothing_beats(round: Round, lead: Int) -> Bool {
-  every card: Fact { not secures(round, card, round.cards_left(), lead + 1) }
+  every card: Fact { not secures(round, card, round.moves_left(), lead + 1) }
 }
 
 // Returns a move that does best against the best replies. `rng` decides between equals.
@@ -82,7 +82,7 @@ pub fn worth(round: Round, card: Fact) -> Int {
     return next.score(round.mover()) - next.score(round.mover().other())
   }
 
-  -search(next, legal_moves(next), next.cards_left(), -unreachable_lead, unreachable_lead).lead
+  -search(next, legal_moves(next), next.moves_left(), -unreachable_lead, unreachable_lead).lead
 }
 
 // Returns the first of the moves that are worth the most, unless that's no more than `floor`.
@@ -95,8 +95,8 @@ pub fn best_above(round: Round, floor: Int) -> Choice? {
     nothing_beats(round, floor)
   }
 
-  best = search(round, legal_moves(round), round.cards_left(), floor, unreachable_lead)
-  proof less_is_secured(round, round.cards_left(), best.lead + 1, max(best.lead, floor) + 1)
+  best = search(round, legal_moves(round), round.moves_left(), floor, unreachable_lead)
+  proof less_is_secured(round, round.moves_left(), best.lead + 1, max(best.lead, floor) + 1)
   if best.lead > floor { best } else { none }
 }
 

@@ -6,23 +6,23 @@ import ./board { Fact }
 import ./duel { Duel }
 import ./round { Player, Refusal }
 
-pub type Move {
+pub type RecordedMove {
   pub readonly card: Fact,
   pub readonly before: Duel,
   pub readonly rng: random.Rng,  // This is the computer's generator, as the card was played.
 }
   claim @before.round.refusal(@card) is none
 
-pub fn Move.new(card: Fact, before: Duel, rng: random.Rng) -> Move {
+pub fn RecordedMove.new(card: Fact, before: Duel, rng: random.Rng) -> RecordedMove {
   proved require before.round.refusal(card) is none
 
-  Move { card, before, rng }
+  RecordedMove { card, before, rng }
 }
 
-pub fn Move.player(self) -> Player { @before.round.mover() }
+pub fn RecordedMove.player(self) -> Player { @before.round.mover() }
 
 // Playing the move gives `next`, either at once or when round 2 is then started.
-pub spec fn Move.leads_to(self, next: Duel) -> Bool {
+pub spec fn RecordedMove.leads_to(self, next: Duel) -> Bool {
   if not (after_card(@before, @card) returns _) { return false }
   played = after_card(@before, @card)
   identical(next, played)
@@ -32,13 +32,13 @@ pub spec fn Move.leads_to(self, next: Duel) -> Bool {
 }
 
 // The duel once this many of the moves that led to `now` had been played, and just before the next.
-pub spec fn duel_at(moves: [Move], now: Duel, count: Int) -> Duel {
+pub spec fn duel_at(moves: [RecordedMove], now: Duel, count: Int) -> Duel {
   if 0 <= count < moves.size { moves[count].before } else { now }
 }
 
 // Each move, played by the rules, gives the duel of the next one, and the last gives `now`.
-pub spec fn is_record_of(moves: [Move], now: Duel) -> Bool {
-  every at, move in moves { move.leads_to(duel_at(moves, now, at + 1)) }
+pub spec fn is_record_of(moves: [RecordedMove], now: Duel) -> Bool {
+  every at, recorded in moves { recorded.leads_to(duel_at(moves, now, at + 1)) }
 }
 
 // It's the same player's turn, at the same point in the same round.
@@ -51,9 +51,9 @@ pub spec fn is_same_turn(a: Duel, b: Duel) -> Bool {
 
 // `new_moves` are legal and lead to `new_now`. They're `moves`, but with this card at `changed`.
 pub spec fn is_changed(
-  new_moves: [Move],
+  new_moves: [RecordedMove],
   new_now: Duel,
-  moves: [Move],
+  moves: [RecordedMove],
   now: Duel,
   changed: Int,
   card: Fact,
@@ -61,11 +61,11 @@ pub spec fn is_changed(
   new_moves.size == moves.size
     and is_record_of(new_moves, new_now)
     and is_same_turn(new_now, now)
-    and every at, move in new_moves {
-      move.card == (if at == changed { card } else { moves[at].card })
-        and is_same_turn(move.before, moves[at].before)
-        and identical(move.rng, moves[at].rng)
-        and (at > changed or identical(move.before, moves[at].before))
+    and every at, recorded in new_moves {
+      recorded.card == (if at == changed { card } else { moves[at].card })
+        and is_same_turn(recorded.before, moves[at].before)
+        and identical(recorded.rng, moves[at].rng)
+        and (at > changed or identical(recorded.before, moves[at].before))
     }
 }
 
@@ -74,7 +74,12 @@ pub data IllegalMove { at: Size, player: Player, card: Fact, reason: Refusal }
 
 // Plays the moves that led to `now` again, with another card for the one at `changed`. Returns the
 // new moves, and the duel that they lead to.
-pub fn replay(moves: [Move], now: Duel, changed: Size, new_card: Fact) -> (List<Move>, Duel) {
+pub fn replay(
+  moves: [RecordedMove],
+  now: Duel,
+  changed: Size,
+  new_card: Fact,
+) -> (List<RecordedMove>, Duel) {
   proved require changed < moves.size and is_record_of(moves, now)
   claim never panics
   claim if succeeds {
@@ -82,7 +87,7 @@ pub fn replay(moves: [Move], now: Duel, changed: Size, new_card: Fact) -> (List<
   }
 
   // It fails only if there's no legal way to keep the later moves, and there's never more than one.
-  claim every others: List<Move> {
+  claim every others: List<RecordedMove> {
     every end: Duel {
       if is_changed(others, end, moves, now, changed, new_card) {
         succeeds and identical(result.0, others) and identical(result.1, end)
@@ -98,7 +103,7 @@ pub fn replay(moves: [Move], now: Duel, changed: Size, new_card: Fact) -> (List<
 
     // Any legal way to keep the moves agrees with the replay so far, since each card has one
     // result.
-    invariant every others: List<Move> {
+    invariant every others: List<RecordedMove> {
       every end: Duel {
         if is_changed(others, end, moves, now, changed, new_card) {
           identical(duel, duel_at(others, end, at)) and identical(replayed, others[..at])
@@ -108,7 +113,7 @@ pub fn replay(moves: [Move], now: Duel, changed: Size, new_card: Fact) -> (List<
 
     card = if at == changed { new_card } else { moves[at].card }
     prove moves[at].leads_to(duel_at(moves, now, at + 1))
-    prove every others: List<Move> {
+    prove every others: List<RecordedMove> {
       every end: Duel {
         if is_changed(others, end, moves, now, changed, new_card) {
           others[at].card == card
@@ -124,7 +129,7 @@ pub fn replay(moves: [Move], now: Duel, changed: Size, new_card: Fact) -> (List<
       fail IllegalMove { at, player: before.round.mover(), card, reason }
     }
 
-    replayed.push(Move(card, before, moves[at].rng))
+    replayed.push(RecordedMove(card, before, moves[at].rng))
 
     prove identical(duel, after_card(before, card))
     prove is_same_turn(duel, after_card(moves[at].before, moves[at].card))

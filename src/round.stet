@@ -74,8 +74,8 @@ pub fn Round.mover(self) -> Player {
   if @board.played.size % 2 == 0 { @opener } else { @opener.other() }
 }
 
-// How many more cards the round takes.
-pub fn Round.cards_left(self) -> Int { @board.width - @board.played.size }
+// How many more moves the round takes.
+pub fn Round.moves_left(self) -> Int { @board.width - @board.played.size }
 
 // Each player could play out the round, and still have this many cards.
 pub spec fn Round.has_spare_cards(self, spare: Int) -> Bool {
@@ -163,58 +163,58 @@ pub fn Round.play(edit self, card: Fact) {
 
   if @refusal(card) is some(reason) { fail reason }
   player = @mover()
-  after = @board.with_card(card)
-  proof decided_bricks_stay(@board, after, card)
-  taken = new_captures(@board, after, player)
-  prove every capture in @captures { was_forced_on_its_turn(after, capture) } by {
-    history_stays(@board, after, card, capture.turn, capture.fact())
-    history_stays(@board, after, card, capture.turn + 1, capture.fact())
+  new_board = @board.with_card(card)
+  proof decided_bricks_stay(@board, new_board, card)
+  taken = new_captures(@board, new_board, player)
+  prove every capture in @captures { was_forced_on_its_turn(new_board, capture) } by {
+    history_stays(@board, new_board, card, capture.turn, capture.fact())
+    history_stays(@board, new_board, card, capture.turn + 1, capture.fact())
   }
 
-  prove every capture in taken { was_forced_on_its_turn(after, capture) } by {
-    history_stays(@board, after, card, capture.turn, capture.fact())
+  prove every capture in taken { was_forced_on_its_turn(new_board, capture) } by {
+    history_stays(@board, new_board, card, capture.turn, capture.fact())
     all_cards_force(@board, capture.fact())
-    all_cards_force(after, capture.fact())
+    all_cards_force(new_board, capture.fact())
   }
 
-  proof filter_none(@captures, capture => capture.turn == after.played.size - 1)
-  proof filter_all(taken, capture => capture.turn == after.played.size - 1)
+  proof filter_none(@captures, capture => capture.turn == new_board.played.size - 1)
+  proof filter_all(taken, capture => capture.turn == new_board.played.size - 1)
   @captures += taken
-  @board = after
+  @board = new_board
   edit hand = if player == :red { @red_hand } else { @blue_hand }
   _ = hand.remove(hand.find(card.value) else panic("the card is in the hand"))
 }
 
 // Lists the bricks that are decided after a move and weren't before it, in reading order.
-fn new_captures(before: Board, after: Board, player: Player) -> List<Capture> {
-  require before.width == after.width
+fn new_captures(old_board: Board, new_board: Board, player: Player) -> List<Capture> {
+  require old_board.width == new_board.width
   claim every brick: Brick {
     result.count(capture => capture.brick == brick)
-      == if is_decided(after, brick) and not is_decided(before, brick) { 1 } else { 0 }
+      == if is_decided(new_board, brick) and not is_decided(old_board, brick) { 1 } else { 0 }
   }
 
   claim every capture in result {
-    capture.brick.is_in(after.width)
-      and after.value(capture.brick) == capture.value
-      and before.value(capture.brick) is none
+    capture.brick.is_in(new_board.width)
+      and new_board.value(capture.brick) == capture.value
+      and old_board.value(capture.brick) is none
       and capture.player == player
-      and capture.turn == before.played.size
+      and capture.turn == old_board.played.size
   }
 
   var found = List<Capture>()
-  all = bricks(after.width)
+  all = bricks(new_board.width)
   for at, brick in all {
     invariant every other: Brick {
       found.count(capture => capture.brick == other)
-        == if is_decided(after, other) and not is_decided(before, other) {
+        == if is_decided(new_board, other) and not is_decided(old_board, other) {
           all[..at].count_of(other)
         } else {
           0
         }
     }
 
-    if before.value(brick) is none and after.value(brick) is some(value) {
-      found.push(Capture { brick, value, player, turn: before.played.size })
+    if old_board.value(brick) is none and new_board.value(brick) is some(value) {
+      found.push(Capture { brick, value, player, turn: old_board.played.size })
     }
   }
 

@@ -8,7 +8,7 @@ import ./computer { Level }
 import ./dial { Dial }
 import ./duel { Duel }
 import ./explain
-import ./history { IllegalMove, Move }
+import ./history { IllegalMove, RecordedMove }
 import ./round { Refusal, Round }
 import ./study
 import ./view
@@ -24,7 +24,7 @@ pub table Seat | level: Level? {
 
 pub type Session {
   pub readonly duel: Duel,
-  pub readonly moves: List<Move> = [],  // These run through both rounds, so move 1 is at 0.
+  pub readonly moves: List<RecordedMove> = [],  // These run through both rounds, so move 1 is at 0.
   pub readonly red: Seat,
   pub readonly blue: Seat,
   rng: random.Rng,
@@ -63,11 +63,11 @@ pub spec fn Session.awaits_a_line(self) -> Bool {
 
 // The earlier session's moves stand, and are followed by this card, played in that session's duel.
 spec fn Session.has_recorded(self, card: Fact, earlier: Session) -> Bool {
-  @moves.last() is some(move)
-    and identical(@moves, earlier.moves + [move])
-    and move.card == card
-    and identical(move.before, earlier.duel)
-    and identical(move.rng, @rng)
+  @moves.last() is some(recorded)
+    and identical(@moves, earlier.moves + [recorded])
+    and recorded.card == card
+    and identical(recorded.before, earlier.duel)
+    and identical(recorded.rng, @rng)
 }
 
 // If the earlier session's moves are all legal with this card at that position, then this session
@@ -75,7 +75,7 @@ spec fn Session.has_recorded(self, card: Fact, earlier: Session) -> Bool {
 spec fn Session.has_changed(self, at: Int, card: Fact, earlier: Session) -> Bool {
   (history.is_changed(@moves, @duel, earlier.moves, earlier.duel, at, card)
       or (identical(@moves, earlier.moves) and identical(@duel, earlier.duel)))
-    and every moves: List<Move> {
+    and every moves: List<RecordedMove> {
       every duel: Duel {
         if history.is_changed(moves, duel, earlier.moves, earlier.duel, at, card) {
           identical(@moves, moves) and identical(@duel, duel)
@@ -84,8 +84,8 @@ spec fn Session.has_changed(self, at: Int, card: Fact, earlier: Session) -> Bool
     }
 }
 
-spec fn Session.is_by_a_person(self, move: Move) -> Bool {
-  (if move.before.round.mover() == :red { @red } else { @blue }) == :human
+spec fn Session.is_by_a_person(self, recorded: RecordedMove) -> Bool {
+  (if recorded.before.round.mover() == :red { @red } else { @blue }) == :human
 }
 
 spec fn Session.is_a_persons_number(self, number: Int) -> Bool {
@@ -95,7 +95,7 @@ spec fn Session.is_a_persons_number(self, number: Int) -> Bool {
 // The position of the first move that a command takes back, or none if it takes back nothing.
 spec fn Session.undone_by(self, typed: Command?) -> Int? {
   match typed {
-    some(:undo(none)) => @moves.find_last_where(move => @is_by_a_person(move))
+    some(:undo(none)) => @moves.find_last_where(recorded => @is_by_a_person(recorded))
     some(:undo(some(number))) if @is_a_persons_number(number) => number - 1
     else => none
   }
@@ -183,7 +183,7 @@ pub fn Session.answer(edit self, line: Str) -> Text {
 fn Session.play(edit self, card: Fact) -> Text {
   before = @duel
   @duel.play(card)
-  @moves.push(Move(card, before, @rng))
+  @moves.push(RecordedMove(card, before, @rng))
   var report: List<Text> = [view.last_move(@duel.round)]
   if explain.distant_notice(@duel.round) is some(notice) { report.push(notice) }
   report.push(view.position(@duel))
@@ -219,20 +219,20 @@ fn Session.hint(self) -> Text {
 
 // Only a move that a person has played can be taken back or changed.
 fn Session.number_refusal(self, number: Size) -> Text? {
-  move = @moves.get(number - 1) else return "Move {number} hasn't been played."
-  if @mover_seat(move.before) != :human { return "Move {number} was the computer's." }
+  recorded = @moves.get(number - 1) else return "Move {number} hasn't been played."
+  if @mover_seat(recorded.before) != :human { return "Move {number} was the computer's." }
   none
 }
 
 // Takes back a person's move and all after it. With no number, that's the latest of them.
 fn Session.undo(edit self, number: MoveNumber?) -> Text {
-  latest = @moves.find_last_where(move => @mover_seat(move.before) == :human)
+  latest = @moves.find_last_where(recorded => @mover_seat(recorded.before) == :human)
   wanted = number else latest.map(at => at + 1) else return "There's no move to take back."
   if @number_refusal(wanted) is some(text) { return text }
 
-  move = @moves[wanted - 1]
-  @duel = move.before
-  @rng = move.rng
+  recorded = @moves[wanted - 1]
+  @duel = recorded.before
+  @rng = recorded.rng
   @moves.truncate(wanted - 1)
   "Back to move {wanted}, in round {@duel.round_number()}.\n{view.position(@duel)}"
 }
@@ -247,8 +247,8 @@ fn Session.change(edit self, number: MoveNumber, card: Fact) -> Text {
   }
 
   if @number_refusal(number) is some(text) { return text }
-  move = @moves[number - 1]
-  round = move.before.round
+  recorded = @moves[number - 1]
+  round = recorded.before.round
   if round.refusal(card) is some(reason) { return refusal_text(round, reason, card) }
   (moves, duel) = history.replay(@moves, @duel, number - 1, card) catch later {
     return illegal_move_text(later)
@@ -256,8 +256,8 @@ fn Session.change(edit self, number: MoveNumber, card: Fact) -> Text {
 
   @moves = moves
   @duel = duel
-  var report: List<Text> = [view.changed_move(number, card, move.card)]
-  if move.before.round_number() == 1 and @duel.first_round is some(first) {
+  var report: List<Text> = [view.changed_move(number, card, recorded.card)]
+  if recorded.before.round_number() == 1 and @duel.first_round is some(first) {
     report.push(view.changed_first_round(first))
   }
 

@@ -1,7 +1,7 @@
 // Looking at moves without making them.
 import ./board { Fact }
 import ./computer { after, best_above, is_worth, legal_moves, nothing_beats, worth }
-import ./history { Move }
+import ./history { RecordedMove }
 import ./round { Player, Round }
 
 // A move is judged only if at most this many can follow it in its round.
@@ -10,7 +10,7 @@ const max_moves_after = 3
 // `better` has the move that was worth the most, and how many points more.
 pub type Verdict = unjudged | best | better(card: Fact, gain: Int)
 
-pub data Reviewed { move: Move, verdict: Verdict }
+pub data Reviewed { recorded: RecordedMove, verdict: Verdict }
 
 // What a card scores at once.
 pub fn points(round: Round, card: Fact) -> Int {
@@ -54,41 +54,41 @@ pub fn judge(round: Round, card: Fact) -> Verdict {
   proved require round.refusal(card) is none and round.has_spare_cards(0)
   claim is_exact(result, round, card)
 
-  if round.cards_left() - 1 > max_moves_after { return :unjudged }
+  if round.moves_left() - 1 > max_moves_after { return :unjudged }
   played = worth(round, card)
   best = best_above(round, played) else return :best
   :better(best.card, best.lead - played)
 }
 
-pub fn review(moves: [Move]) -> List<Reviewed> {
+pub fn review(moves: [RecordedMove]) -> List<Reviewed> {
   claim result.size == moves.size
   claim every at, entry in result {
-    identical(entry.move, moves[at])
+    identical(entry.recorded, moves[at])
       and is_exact(entry.verdict, moves[at].before.round, moves[at].card)
   }
 
-  moves.map(move => Reviewed { move, verdict: judge(move.before.round, move.card) })
+  moves.map(recorded => Reviewed { recorded, verdict: judge(recorded.before.round, recorded.card) })
 }
 
 // How many points this move cost this player.
 fn Reviewed.cost(self, player: Player) -> Int {
-  if @move.player() == player and @verdict is :better(_, gain) { gain } else { 0 }
+  if @recorded.player() == player and @verdict is :better(_, gain) { gain } else { 0 }
 }
 
 // Finds the earliest of the moves that cost a player the most, if any cost them anything.
 pub fn costliest(reviewed: [Reviewed], player: Player) -> Int? {
   claim if result is some(found) {
     0 <= found < reviewed.size
-      and reviewed[found].move.player() == player
+      and reviewed[found].recorded.player() == player
       and reviewed[found].verdict is :better(_, most)
       and every at, entry in reviewed {
-        if entry.move.player() == player and entry.verdict is :better(_, gain) {
+        if entry.recorded.player() == player and entry.verdict is :better(_, gain) {
           gain < most or (gain == most and at >= found)
         }
       }
   } else {
     every entry in reviewed {
-      if entry.move.player() == player and entry.verdict is :better(_, gain) { gain <= 0 }
+      if entry.recorded.player() == player and entry.verdict is :better(_, gain) { gain <= 0 }
     }
   }
 

@@ -56,9 +56,9 @@ fn reviewed_with(gains: [Int]) -> List<Reviewed> {
   var rng = random.new(0)
   var duel = Duel(9, dial_of(7), edit rng)
   gains.map(gain => {
-    move = Move(random_move(duel.round, edit rng), duel, random.new(0))
-    duel.play(move.card)
-    Reviewed { move, verdict: if gain == 0 { :best } else { :better(fact("a1", 0), gain) } }
+    recorded = RecordedMove(random_move(duel.round, edit rng), duel, random.new(0))
+    duel.play(recorded.card)
+    Reviewed { recorded, verdict: if gain == 0 { :best } else { :better(fact("a1", 0), gain) } }
   })
 }
 

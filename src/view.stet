@@ -117,13 +117,13 @@ pub fn changed_move(number: Int, card: Fact, was: Fact) -> Text {
 pub fn review(reviewed: [Reviewed]) -> Text {
   if reviewed.is_empty() { return "No card has been played yet." }
   var lines = List<Text>()
-  for at, Reviewed { move, verdict } in reviewed {
-    if move.before.round.board.played.is_empty() {
-      lines.push("Round {move.before.round_number()}")
+  for at, Reviewed { recorded, verdict } in reviewed {
+    if recorded.before.round.board.played.is_empty() {
+      lines.push("Round {recorded.before.round_number()}")
     }
 
     number = "{at + 1}".pad_start(4)
-    played = headline(computer.after(move.before.round, move.card), "plays")
+    played = headline(computer.after(recorded.before.round, recorded.card), "plays")
     lines.push("{number}. {played}{remark(verdict)}")
   }
 

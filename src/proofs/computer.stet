@@ -35,10 +35,10 @@ proof fn exact_lead_is_best(round: Round, best: Choice, depth: Int) {
 
 // A worth is about the round's end: looking any further than its last card would change nothing.
 pub proof fn worth_looks_to_the_end(round: Round, depth: Int, lead: Int) {
-  require depth >= round.cards_left()
+  require depth >= round.moves_left()
   decreases max(depth, 0)
   claim every card: Fact {
-    secures(round, card, depth, lead) == secures(round, card, round.cards_left(), lead)
+    secures(round, card, depth, lead) == secures(round, card, round.moves_left(), lead)
   } by {
     if depth > 1 and round.refusal(card) is none and after(round, card) returns _ {
       worth_looks_to_the_end(after(round, card), depth - 1, 1 - lead)
