@@ -10,8 +10,13 @@ import ./dial { Dial, Hours, Value }
 import ./remainders
 import ./wall { Brick, Wall, Width, on_the_clock, one_runs_down, top_row_fixes, zeros_add_up }
 
-// A value on a brick.
+// A card that's played on a brick.
+pub data Move { brick: Brick, card: Value }
+
+// A brick whose value is known, because a card was played on it or because it was worked out.
 pub data Fact { brick: Brick, value: Value }
+
+pub fn Move.fact(self) -> Fact { Fact { brick: @brick, value: @card } }
 
 // A value on the clock, or -1 for a brick that's subtracted.
 pub type Multiplier = Int where -1 <= it <= 98
@@ -25,20 +30,20 @@ data Lever { brick: Brick, effect: Wall }
 pub type Board {
   pub readonly width: Width,
   pub readonly dial: Dial,
-  pub readonly played: List<Fact>,
+  pub readonly played: List<Move>,
   pub readonly example: Wall,
   levers: List<Lever>,  // The played bricks' come first, and the rest are free.
 }
   // The cards never contradict each other: there's always a way to finish the triangle.
   claim completes(@example, @played, @width, @dial.hours)
   claim @played.size <= @width and @levers.size == @width
-  claim every at, card in @played { @levers[at].brick == card.brick }
+  claim every at, move in @played { @levers[at].brick == move.brick }
   claim are_independent(@levers, @width, @dial.hours)
   claim fix_every_brick(@levers, @width, @dial.hours)
 
 // The wall satisfies every sum, and has each card's value on the card's brick.
-pub spec fn completes(wall: Wall, cards: [Fact], width: Width, hours: Hours) -> Bool {
-  wall.adds_up(width, hours) and every card in cards { wall.at(card.brick) == card.value }
+pub spec fn completes(wall: Wall, moves: [Move], width: Width, hours: Hours) -> Bool {
+  wall.adds_up(width, hours) and every move in moves { wall.at(move.brick) == move.card }
 }
 
 pub spec fn Board.is_completion(self, wall: Wall) -> Bool {
@@ -60,8 +65,8 @@ pub spec fn Board.first_cards_force(self, count: Int, brick: Brick, value: Value
 }
 
 pub spec fn Board.fits_first_cards(self, count: Int, wall: Wall) -> Bool {
-  wall.adds_up(@width, @dial.hours) and every at, card in @played {
-    if at < count { wall.at(card.brick) == card.value }
+  wall.adds_up(@width, @dial.hours) and every at, move in @played {
+    if at < count { wall.at(move.brick) == move.card }
   }
 }
 
@@ -125,7 +130,8 @@ pub fn Board.other_example(self, brick: Brick) -> Wall {
 // Writes a decided brick as a sum of multiples of the played bricks, some of them 0.
 pub fn Board.formula(self, brick: Brick) -> List<Term> {
   require brick.is_in(@width), @value(brick) is not none
-  claim result.size == @played.size and every at, term in result { term.known == @played[at] }
+  claim result.size == @played.size
+    and every at, term in result { term.known == @played[at].fact() }
 
   // The formula follows from the sums alone, so it would hold whatever the cards had been.
   claim every wall: Wall {
@@ -146,7 +152,7 @@ pub fn Board.formula(self, brick: Brick) -> List<Term> {
 
   List.filled_by(@played.size, at => Term {
     times: @levers[at].effect.at(brick),
-    known: @played[at],
+    known: @played[at].fact(),
   })
 }
 
@@ -162,35 +168,35 @@ pub fn Board.is_finished(self) -> Bool {
 }
 
 // Returns the board after a card is played on an undecided brick. Any value will do.
-pub fn Board.with_card(self, card: Fact) -> Board {
-  require card.brick.is_in(@width), card.value < @dial.hours, @value(card.brick) is none
-  claim result.width == @width and result.dial == @dial and result.played == @played + [card]
+pub fn Board.with_move(self, move: Move) -> Board {
+  require move.brick.is_in(@width), move.card < @dial.hours, @value(move.brick) is none
+  claim result.width == @width and result.dial == @dial and result.played == @played + [move]
 
   hours = @dial.hours
   slot = @played.size
   var levers = copy @levers
-  found = @find_lever(card.brick) else panic("an undecided brick has a free lever")
+  found = @find_lever(move.brick) else panic("an undecided brick has a free lever")
   levers.swap(slot, found)
-  traded = trade(levers, slot, card.brick, @width, @dial)
+  traded = trade(levers, slot, move.brick, @width, @dial)
 
   // The new lever moves no brick that was played before, so it can set this one to any value.
-  prove @example.is_right_at(card.brick, hours)
-  gap = (card.value + hours - @example.at(card.brick)) % hours
+  prove @example.is_right_at(move.brick, hours)
+  gap = (move.card + hours - @example.at(move.brick)) % hours
   example = @example.plus(gap, traded[slot].effect, @width, hours)
-  proof remainders.gap_closes(@example.at(card.brick), card.value, hours)
-  prove every at, earlier in @played { example.at(earlier.brick) == earlier.value } by {
+  proof remainders.gap_closes(@example.at(move.brick), move.card, hours)
+  prove every at, earlier in @played { example.at(earlier.brick) == earlier.card } by {
     prove traded[at].brick == earlier.brick and traded[slot].effect.at(traded[at].brick) == 0
     on_the_clock(@example, earlier.brick, @width, hours)
   }
 
-  Board { width: @width, dial: @dial, played: @played + [card], example, levers: traded }
+  Board { width: @width, dial: @dial, played: @played + [move], example, levers: traded }
 }
 
 // A brick that's decided keeps its value when another card is played.
-pub proof fn decided_bricks_stay(before: Board, after: Board, card: Fact) {
+pub proof fn decided_bricks_stay(before: Board, after: Board, move: Move) {
   require after.width == before.width,
     after.dial == before.dial,
-    after.played == before.played + [card]
+    after.played == before.played + [move]
   claim every brick: Brick {
     if brick.is_in(before.width) and before.value(brick) is some(value) {
       after.value(brick) == value
@@ -201,10 +207,10 @@ pub proof fn decided_bricks_stay(before: Board, after: Board, card: Fact) {
 }
 
 // Playing a card doesn't change what the cards before it force.
-pub proof fn history_stays(before: Board, after: Board, card: Fact, count: Int, fact: Fact) {
+pub proof fn history_stays(before: Board, after: Board, move: Move, count: Int, fact: Fact) {
   require after.width == before.width,
     after.dial == before.dial,
-    after.played == before.played + [card]
+    after.played == before.played + [move]
   require count <= before.played.size
   claim after.first_cards_force(count, fact.brick, fact.value)
     == before.first_cards_force(count, fact.brick, fact.value)
@@ -220,7 +226,7 @@ pub proof fn all_cards_force(board: Board, fact: Fact) {
 pub proof fn no_card_was_forced(board: Board, at: Size) {
   require at < board.played.size
   claim board.played[at].brick.is_in(board.width)
-  claim not board.first_cards_force(at, board.played[at].brick, board.played[at].value)
+  claim not board.first_cards_force(at, board.played[at].brick, board.played[at].card)
 
   later_lever_leaves_it_open(board, at, board.played[at].brick)
 }

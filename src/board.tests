@@ -1,4 +1,4 @@
-import ./helpers { Small, all_triangles, board_with, common_value, fact, named }
+import ./helpers { Small, all_triangles, board_with, common_value, move_of, named }
 import ./wall { bricks }
 
 fn Board.decided_count(self) -> Int { bricks(@width).count(brick => @value(brick) is not none) }
@@ -8,18 +8,18 @@ test "nothing is decided on an empty board" {
 }
 
 test "two bricks of a sum force the third, and the sum wraps around" {
-  expect board_with(3, 7, [fact("a1", 5), fact("a2", 4)]).value(named("b1")) == 2
-  expect board_with(3, 7, [fact("a1", 5), fact("b1", 2)]).value(named("a2")) == 4
+  expect board_with(3, 7, [move_of("a1", 5), move_of("a2", 4)]).value(named("b1")) == 2
+  expect board_with(3, 7, [move_of("a1", 5), move_of("b1", 2)]).value(named("a2")) == 4
 }
 
 test "three corners force the middle, though no sum has two known bricks" {
-  board = board_with(3, 7, [fact("a1", 3), fact("a3", 4), fact("c1", 5)])
+  board = board_with(3, 7, [move_of("a1", 3), move_of("a3", 4), move_of("c1", 5)])
   expect board.value(named("a2")) == 6
   expect board.is_finished() and board.decided_count() == 6
 }
 
 test "with one more row than hours, the top corners force the tip and nothing else" {
-  board = board_with(8, 7, [fact("a1", 3), fact("a8", 6)])
+  board = board_with(8, 7, [move_of("a1", 3), move_of("a8", 6)])
   expect board.value(named("h1")) == 2
   expect board.decided_count() == 3
 }
@@ -31,10 +31,10 @@ test "a brick is decided exactly when all completions agree" (small: Small, pick
     expect not board.is_finished()
     open = bricks(small.width).filter(brick => board.value(brick) is none)
     brick = open[Int(place) % open.size]
-    value = Int(number) % small.hours
-    board = board.with_card(Fact { brick, value })
+    card = Int(number) % small.hours
+    board = board.with_move(Move { brick, card })
 
-    completions.retain(rows => rows[brick.row][brick.column] == value)
+    completions.retain(rows => rows[brick.row][brick.column] == card)
     expect not completions.is_empty()
     for other in bricks(small.width) {
       expect board.value(other) == common_value(completions, other)

@@ -1,6 +1,6 @@
 // Changing a move, and keeping the later ones.
 import random
-import ./board { Fact }
+import ./board { Move }
 import ./helpers { dial_of, random_dial, random_move, spelled, squeezed }
 import ./session { Session }
 import ./session_helpers {
@@ -86,7 +86,7 @@ test "a refused change is explained, and alters nothing" {
 test "the computer's move can't be changed, or made illegal" {
   var session = small_session(:easy, [])
   _ = exchange(edit session, "a1 1")
-  name = session.moves[1].card.brick.name()
+  name = session.moves[1].move.brick.name()
   expect session.answer("change 2 c1 0") == "Move 2 was the computer's."
   expect session.answer("change 1 {name} 1")
     == "That would make move 2 illegal: {name} would already be captured."
@@ -94,12 +94,12 @@ test "the computer's move can't be changed, or made illegal" {
 
 // The rest of this file makes changes in random duels.
 
-// Types these cards into a session of two people, and goes on into `last_round`. Unlike
-// `after_lines`, it stops at a card that's refused.
-fn retyped_until_refused(two_people: Session, cards: [Fact], last_round: Int) -> Session {
+// Types these moves into a session of two people, and goes on into `last_round`. Unlike
+// `after_lines`, it stops at a move that's refused.
+fn retyped_until_refused(two_people: Session, moves: [Move], last_round: Int) -> Session {
   var session = copy two_people
-  for at, card in cards {
-    _ = session.answer(spelled(card))
+  for at, move in moves {
+    _ = session.answer(spelled(move))
     if cards_played(session) == at { break }
     if last_round == 2 and session.duel.is_between_rounds() { _ = session.answer("next") }
   }
@@ -131,8 +131,8 @@ fn Session.random_human_move(self, edit rng: random.Rng) -> Int? {
 // Returns a change to a person's move, with a card that was legal at the time.
 fn Session.random_change(self, edit rng: random.Rng) -> Text? {
   at = try @random_human_move(edit rng)
-  card = random_move(@moves[at].before.round, edit rng)
-  "change {at + 1} {spelled(card)}"
+  move = random_move(@moves[at].before.round, edit rng)
+  "change {at + 1} {spelled(move)}"
 }
 
 // Each round so far, with single spaces, as its captures say that it should look.
@@ -160,29 +160,29 @@ test "a change gives the duel that typing every move again would, or else alters
   for _ in 0..3 {
     session.play_on(rng.below(width + 2), edit rng)
     at = session.random_human_move(edit rng) else continue
-    card = random_move(session.moves[at].before.round, edit rng)
-    var cards = session.moves.map(recorded => recorded.card)
-    was = replace(edit cards[at], card)
-    var afresh = retyped_until_refused(two_people, cards, session.duel.round_number())
+    move = random_move(session.moves[at].before.round, edit rng)
+    var moves = session.moves.map(recorded => recorded.move)
+    was = replace(edit moves[at], move)
+    var afresh = retyped_until_refused(two_people, moves, session.duel.round_number())
 
     before = copy session
-    reply = session.answer("change {at + 1} {spelled(card)}")
+    reply = session.answer("change {at + 1} {spelled(move)}")
     expect session.prompt() == before.prompt()
-    if cards_played(afresh) < cards.size {
+    if cards_played(afresh) < moves.size {
       expect reply.starts_with("That would make move {cards_played(afresh) + 1} illegal: ")
       expect session.duel == before.duel
         and printed_to_the_end(session, seed) == printed_to_the_end(before, seed)
       continue
     }
 
-    var expected = "Move {at + 1} is now {card.value} on {card.brick.name()}.\n"
-    if card != was {
+    var expected = "Move {at + 1} is now {move.card} on {move.brick.name()}.\n"
+    if move != was {
       way_back = "change {at + 1} {spelled(was)}"
       expected.add("  To put it back, type `{way_back}`, not `undo`.\n")
     }
 
     if at < width and afresh.duel.round_number() == 2 {
-      var ended = retyped_until_refused(two_people, cards[..width], 1)
+      var ended = retyped_until_refused(two_people, moves[..width], 1)
       board = ended.answer("board")
       (triangle, _) = board.cut_text("\n\n")
       expected.add("\nRound 1 now ends like this:\n{triangle}\n\nRound 2, and the totals:\n")
@@ -213,11 +213,11 @@ test "changing a move to what it was, or changing it and back, leaves no trace" 
   var session = seated_session(width, random_dial(edit rng), is_computer, seed)
   session.play_on(1 + rng.below(width + 1), edit rng)
   at = session.random_human_move(edit rng) else panic("a person has moved")
-  card = session.moves[at].card
+  move = session.moves[at].move
   other = random_move(session.moves[at].before.round, edit rng)
   unchanged = printed_to_the_end(session, seed)
-  for cards in [[card, card], [other, card]] {
-    for typed in cards { _ = session.answer("change {at + 1} {spelled(typed)}") }
+  for moves in [[move, move], [other, move]] {
+    for typed in moves { _ = session.answer("change {at + 1} {spelled(typed)}") }
     expect printed_to_the_end(session, seed) == unchanged
   }
 }

@@ -1,18 +1,18 @@
 // What a player can type.
-import ./board { Fact }
+import ./board { Move }
 import ./dial { Value }
 import ./wall { Brick }
 
 pub type MoveNumber = Int where 0 <= it <= 99
 
 pub type Command =
-  | play(Fact)
-  | try_out(Fact)
+  | play(Move)
+  | try_out(Move)
   | why(Brick)
   | hint
   | review
   | undo(MoveNumber?)
-  | change(MoveNumber, Fact)
+  | change(MoveNumber, Move)
   | board
   | next
   | help
@@ -42,12 +42,12 @@ pub fn parse(line: Str) -> Command? {
 
 // `start` is the words before the card's number.
 fn parse_move(start: [Str], number: Str) -> Command? {
-  value = try Value.of(try number.parse_digits(10))
+  card = try Value.of(try number.parse_digits(10))
   match start {
-    [name] => :play(Fact { brick: try Brick.from_name(name), value })
-    ["try", name] => :try_out(Fact { brick: try Brick.from_name(name), value })
+    [name] => :play(Move { brick: try Brick.from_name(name), card })
+    ["try", name] => :try_out(Move { brick: try Brick.from_name(name), card })
     ["change", digits, name] =>
-      :change(try parse_move_number(digits), Fact { brick: try Brick.from_name(name), value })
+      :change(try parse_move_number(digits), Move { brick: try Brick.from_name(name), card })
     else => none
   }
 }

@@ -1,12 +1,12 @@
-import ./helpers { fact, named, squeezed }
+import ./helpers { move_of, named, squeezed }
 
-expect parse(each("b2 5", "  B2   5 ", "b2=5", "b2 = 05", "b2\t5")) == :play(fact("b2", 5))
-expect parse(each("try b2 5", " TRY  b2=5", "try\tb2 = 05")) == :try_out(fact("b2", 5))
+expect parse(each("b2 5", "  B2   5 ", "b2=5", "b2 = 05", "b2\t5")) == :play(move_of("b2", 5))
+expect parse(each("try b2 5", " TRY  b2=5", "try\tb2 = 05")) == :try_out(move_of("b2", 5))
 expect parse(each("undo 3", " UNDO  03 ")) == :undo(3) and parse("Undo") == :undo(none)
 expect parse("undo 00") == :undo(0) and parse("undo 99") == :undo(99)
 
 expect parse(each("change 3 b2 5", " CHANGE  03 B2=5", "change\t3 b2 = 05"))
-  == :change(3, fact("b2", 5))
+  == :change(3, move_of("b2", 5))
 
 expect parse("Why C3") == :why(named("c3"))
 expect parse(each("quit", "Q", "exit")) == :quit
@@ -60,9 +60,9 @@ test "anything else isn't a command" {
 fn spellings() -> Map<Text, Command> {
   var found = Map<Text, Command>()
   for line in ["b2 5", "b2=5", "b2 =5", "b2= 5", "b2 = 5"] {
-    found[line] = :play(fact("b2", 5))
-    found["try {line}"] = :try_out(fact("b2", 5))
-    found["change 3 {line}"] = :change(3, fact("b2", 5))
+    found[line] = :play(move_of("b2", 5))
+    found["try {line}"] = :try_out(move_of("b2", 5))
+    found["change 3 {line}"] = :change(3, move_of("b2", 5))
   }
 
   for line in ["next", ""] { found[line] = :next }

@@ -2,7 +2,7 @@
 part proofs/computer
 
 import random
-import ./board { Fact }
+import ./board { Move }
 import ./dial { Value }
 import ./round { Round, max_score }
 import ./wall { Brick, bricks }
@@ -17,67 +17,67 @@ pub table Level | depth: Int {
 const unreachable_lead = max_score + 1
 
 // A move, and how far ahead it leaves its player at the end of the search.
-pub data Choice { card: Fact, lead: Int }
+pub data Choice { move: Move, lead: Int }
 
-// After this card, its player is at least `lead` ahead `depth` cards from now, or when the round
+// After this move, its player is at least `lead` ahead `depth` cards from now, or when the round
 // ends, however well the opponent plays.
-pub spec fn secures(round: Round, card: Fact, depth: Int, lead: Int) -> Bool {
+pub spec fn secures(round: Round, move: Move, depth: Int, lead: Int) -> Bool {
   decreases max(depth, 0)
 
-  if round.refusal(card) is not none { return false }
+  if round.refusal(move) is not none { return false }
 
   // `after` never panics and always ends, so this only leaves out running out of memory.
-  if not (after(round, card) returns _) { return false }
-  next = after(round, card)
+  if not (after(round, move) returns _) { return false }
+  next = after(round, move)
   if depth <= 1 or next.is_over() {
     return next.score(round.mover()) - next.score(round.mover().other()) >= lead
   }
 
-  every reply: Fact { not secures(next, reply, depth - 1, 1 - lead) }
+  every reply: Move { not secures(next, reply, depth - 1, 1 - lead) }
 }
 
 // No other move secures a lead that this one doesn't.
-pub spec fn is_best(round: Round, card: Fact, depth: Int) -> Bool {
-  every other: Fact {
+pub spec fn is_best(round: Round, move: Move, depth: Int) -> Bool {
+  every other: Move {
     every lead: Int {
-      if secures(round, other, depth, lead) { secures(round, card, depth, lead) }
+      if secures(round, other, depth, lead) { secures(round, move, depth, lead) }
     }
   }
 }
 
-// With perfect play after this card, its player ends the round just this far ahead.
-pub spec fn is_worth(round: Round, card: Fact, lead: Int) -> Bool {
-  secures(round, card, round.moves_left(), lead)
-    and not secures(round, card, round.moves_left(), lead + 1)
+// With perfect play after this move, its player ends the round just this far ahead.
+pub spec fn is_worth(round: Round, move: Move, lead: Int) -> Bool {
+  secures(round, move, round.moves_left(), lead)
+    and not secures(round, move, round.moves_left(), lead + 1)
 }
 
 // No move is worth more than this.
 pub spec fn nothing_beats(round: Round, lead: Int) -> Bool {
-  every card: Fact { not secures(round, card, round.moves_left(), lead + 1) }
+  every move: Move { not secures(round, move, round.moves_left(), lead + 1) }
 }
 
 // Returns a move that does best against the best replies. `rng` decides between equals.
-pub fn choose(round: Round, level: Level, edit rng: random.Rng) -> Fact {
+pub fn choose(round: Round, level: Level, edit rng: random.Rng) -> Move {
   require not round.is_over(), not round.hand(round.mover()).is_empty()
   proved require round.has_spare_cards(0)
   claim round.refusal(result) is none and is_best(round, result, level.depth)
   claim never panics except ["deep recursion"]
   claim terminates
 
-  var cards = legal_moves(round)
-  rng.shuffle(edit cards)
-  if level.depth > 1 { cards = greediest_first(round, cards) }
-  best = search(round, cards, level.depth, -unreachable_lead, unreachable_lead)
+  var moves = legal_moves(round)
+  rng.shuffle(edit moves)
+  if level.depth > 1 { moves = greediest_first(round, moves) }
+  best = search(round, moves, level.depth, -unreachable_lead, unreachable_lead)
   proof exact_lead_is_best(round, best, level.depth)
-  best.card
+  best.move
 }
 
-// Returns the mover's lead at the round's end, if both play perfectly after this card.
-pub fn worth(round: Round, card: Fact) -> Int {
-  proved require round.refusal(card) is none and round.has_spare_cards(0)
-  claim is_worth(round, card, result) and -unreachable_lead < result < unreachable_lead
+// Returns the mover's lead at the round's end, if both play perfectly after this move.
+pub fn worth(round: Round, move: Move) -> Int {
+  proved require round.refusal(move) is none and round.has_spare_cards(0)
+  claim is_worth(round, move, result) and -unreachable_lead < result < unreachable_lead
 
-  next = after(round, card)
+  next = after(round, move)
   if next.is_over() {
     return next.score(round.mover()) - next.score(round.mover().other())
   }
@@ -90,7 +90,7 @@ pub fn best_above(round: Round, floor: Int) -> Choice? {
   proved require not round.is_over() and round.has_spare_cards(0)
   proved require -unreachable_lead <= floor < unreachable_lead
   claim if result is some(best) {
-    best.lead > floor and is_worth(round, best.card, best.lead) and nothing_beats(round, best.lead)
+    best.lead > floor and is_worth(round, best.move, best.lead) and nothing_beats(round, best.lead)
   } else {
     nothing_beats(round, floor)
   }
@@ -101,100 +101,100 @@ pub fn best_above(round: Round, floor: Int) -> Choice? {
 }
 
 // Lists the moves by brick, in reading order, and then from the lowest card up.
-pub fn legal_moves(round: Round) -> List<Fact> {
+pub fn legal_moves(round: Round) -> List<Move> {
   // The computer considers the very moves that a person may make.
-  claim every card: Fact { result.has(card) == (round.refusal(card) is none) }
+  claim every move: Move { result.has(move) == (round.refusal(move) is none) }
   claim if round.has_spare_cards(0) and not round.is_over() { not result.is_empty() }
 
-  var values = round.hand(round.mover()).sorted()
-  values.dedup()
+  var cards = round.hand(round.mover()).sorted()
+  cards.dedup()
   open = bricks(round.board.width).filter(brick => round.board.value(brick) is none)
-  moves = open.flat_map(brick => values.map(value => Fact { brick, value }))
-  prove every value: Value { values.has(value) == round.hand(round.mover()).has(value) }
+  moves = open.flat_map(brick => cards.map(card => Move { brick, card }))
+  prove every card: Value { cards.has(card) == round.hand(round.mover()).has(card) }
   prove every brick: Brick {
     open.has(brick) == (brick.is_in(round.board.width) and round.board.value(brick) is none)
   }
 
-  prove every card in moves { open.has(card.brick) and values.has(card.value) }
+  prove every move in moves { open.has(move.brick) and cards.has(move.card) }
   prove every brick in open {
-    every value in values { moves.has(Fact { brick, value }) }
+    every card in cards { moves.has(Move { brick, card }) }
   }
 
   moves
 }
 
-pub fn after(round: Round, card: Fact) -> Round {
-  proved require round.refusal(card) is none
+pub fn after(round: Round, move: Move) -> Round {
+  proved require round.refusal(move) is none
   claim never panics
   claim terminates
   claim if round.has_spare_cards(0) { result.has_spare_cards(0) }
-  claim result.board.played == round.board.played + [card]
+  claim result.board.played == round.board.played + [move]
 
   var next = copy round
-  next.play(card) catch _ { panic("the computer only tries legal moves") }
+  next.play(move) catch _ { panic("the computer only tries legal moves") }
   next
 }
 
 // Trying the moves in this order lets the search skip more of them.
-fn greediest_first(round: Round, cards: [Fact]) -> List<Fact> {
-  proved require every card in cards { round.refusal(card) is none }
-  claim result.size == cards.size and every card: Fact { result.has(card) == cards.has(card) }
+fn greediest_first(round: Round, moves: [Move]) -> List<Move> {
+  proved require every move in moves { round.refusal(move) is none }
+  claim result.size == moves.size and every move: Move { result.has(move) == moves.has(move) }
 
-  var ranked = cards.map(card => (-after(round, card).score(round.mover()), card))
+  var ranked = moves.map(move => (-after(round, move).score(round.mover()), move))
   ranked.sort_by_int(entry => entry.0)
   ranked.map(entry => entry.1)
 }
 
 // Lists every legal move, after those of `answers` that are legal. Ranking the rest means playing
 // each of them, which only pays if there's a deep search to save.
-fn replies_to_try(round: Round, answers: [Fact], depth: Int) -> List<Fact> {
-  claim every card: Fact { result.has(card) == (round.refusal(card) is none) }
+fn replies_to_try(round: Round, answers: [Move], depth: Int) -> List<Move> {
+  claim every move: Move { result.has(move) == (round.refusal(move) is none) }
   claim if round.has_spare_cards(0) and not round.is_over() { not result.is_empty() }
 
   moves = legal_moves(round)
-  answers.filter(card => round.refusal(card) is none)
+  answers.filter(move => round.refusal(move) is none)
     + if depth > 2 { greediest_first(round, moves) } else { moves }
 }
 
 // An alpha-beta search. The mover can already get a lead of `floor` some other way, and the
 // opponent can hold them to `ceiling`, so the lead is only exact if it's between the two. Of moves
-// that tie, it returns the first in `cards`.
-fn search(round: Round, cards: [Fact], depth: Int, floor: Int, ceiling: Int) -> Choice {
-  proved require depth >= 1 and round.has_spare_cards(0) and not cards.is_empty()
-  proved require every card: Fact { cards.has(card) == (round.refusal(card) is none) }
+// that tie, it returns the first in `moves`.
+fn search(round: Round, moves: [Move], depth: Int, floor: Int, ceiling: Int) -> Choice {
+  proved require depth >= 1 and round.has_spare_cards(0) and not moves.is_empty()
+  proved require every move: Move { moves.has(move) == (round.refusal(move) is none) }
   proved require -unreachable_lead <= floor < ceiling <= unreachable_lead
   decreases depth
-  claim cards.has(result.card)
+  claim moves.has(result.move)
   claim -unreachable_lead < result.lead < unreachable_lead
   claim never panics except ["deep recursion"]
   claim terminates
-  claim if result.lead > floor { secures(round, result.card, depth, result.lead) }
+  claim if result.lead > floor { secures(round, result.move, depth, result.lead) }
   claim if result.lead < ceiling {
-    every card: Fact { not secures(round, card, depth, result.lead + 1) }
+    every move: Move { not secures(round, move, depth, result.lead + 1) }
   }
 
   mover = round.mover()
-  var best = Choice { card: cards[0], lead: -unreachable_lead }
+  var best = Choice { move: moves[0], lead: -unreachable_lead }
 
   // A good answer to one move tends to answer others too, so these are tried first, newest first.
-  var answers = List<Fact>()
-  for at, card in cards {
+  var answers = List<Move>()
+  for at, move in moves {
     // The best move so far secures its lead, if that's above the floor, and none has secured more.
-    invariant if best.lead > floor { secures(round, best.card, depth, best.lead) }
-    invariant every tried in cards[..at] { not secures(round, tried, depth, best.lead + 1) }
+    invariant if best.lead > floor { secures(round, best.move, depth, best.lead) }
+    invariant every tried in moves[..at] { not secures(round, tried, depth, best.lead + 1) }
 
-    next = after(round, card)
+    next = after(round, move)
     lead = if depth == 1 or next.is_over() {
       next.score(mover) - next.score(mover.other())
     } else {
       replies = replies_to_try(next, answers, depth - 1)
       answer = search(next, replies, depth - 1, -ceiling, -max(floor, best.lead))
-      answers = [answer.card] + answers.filter(reply => reply != answer.card)
+      answers = [answer.move] + answers.filter(reply => reply != answer.move)
       -answer.lead
     }
 
     proof less_is_secured(round, depth, min(lead, best.lead) + 1, max(lead, best.lead) + 1)
-    if lead > best.lead { best = Choice { card, lead } }
+    if lead > best.lead { best = Choice { move, lead } }
     if lead >= ceiling { break }
   }
 

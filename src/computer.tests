@@ -1,17 +1,17 @@
-import ./helpers { allowed_moves, dial_of, fact, random_move }
+import ./helpers { allowed_moves, dial_of, move_of, random_move }
 
-// The mover's lead after this card and the best replies, with nothing skipped.
-fn plain_lead(round: Round, card: Fact, depth: Int) -> Int {
+// The mover's lead after this move and the best replies, with nothing skipped.
+fn plain_lead(round: Round, move: Move, depth: Int) -> Int {
   var next = copy round
-  next.play(card)
+  next.play(move)
   if depth == 1 or next.is_over() { return next.score(round.mover()) - next.score(next.mover()) }
   -(allowed_moves(next).map(reply => plain_lead(next, reply, depth - 1)).max()
     else panic("no move"))
 }
 
-fn expect_best(round: Round, card: Fact, depth: Int) {
+fn expect_best(round: Round, move: Move, depth: Int) {
   best = allowed_moves(round).map(other => plain_lead(round, other, depth)).max()
-  expect plain_lead(round, card, depth) == best
+  expect plain_lead(round, move, depth) == best
 }
 
 // The depths are README.md's, and are written again here so that a slip in Level shows.
@@ -23,9 +23,9 @@ test "each level's move is legal, and as good as a full search finds" {
   cards = rng.sample([Value(0), 1, 2, 3, 4], 2)
   var round = Round(4, dial_of(5), cards, :red)
   while not round.is_over() {
-    card = choose(round, level, edit rng)
-    expect_best(round, card, depth)
-    round.play(card)
+    move = choose(round, level, edit rng)
+    expect_best(round, move, depth)
+    round.play(move)
   }
 }
 
@@ -43,11 +43,11 @@ test "it also finds the best move partway through a wide triangle, with unequal 
 test "it spots a capture that no single sum gives" {
   // On a 3-hour clock, d1 = a1 + a4. So a4 scores 1 + 2 with d1, just as a2 does with b1.
   var round = Round(4, dial_of(3), [1, 1], :red)
-  round.play(fact("a1", 1))
+  round.play(move_of("a1", 1))
   choices = List.filled_by(20, seed => {
     var rng = random.new(seed)
     choose(round, :easy, edit rng)
   })
 
-  expect Set.of(choices) == Set.of([fact("a2", 1), fact("a4", 1)])
+  expect Set.of(choices) == Set.of([move_of("a2", 1), move_of("a4", 1)])
 }

@@ -1,7 +1,7 @@
 // A duel is two rounds with the same cards. Red opens the first, and Blue the second, so each
 // player gets to play a round's last card, which is worth the most.
 import random
-import ./board { Fact }
+import ./board { Move }
 import ./dial { Dial, Hours, Value }
 import ./round { Player, Round }
 import ./wall { Width }
@@ -46,11 +46,11 @@ fn deal(width: Width, hours: Hours, edit rng: random.Rng) -> List<Value> {
   cards.sorted()
 }
 
-pub fn Duel.play(edit self, card: Fact) {
-  claim fails == ((old @round).refusal(card) is not none)
+pub fn Duel.play(edit self, move: Move) {
+  claim fails == ((old @round).refusal(move) is not none)
   claim if fails { identical(self, old self) }
   claim @first_round == old @first_round and @cards == old @cards
-  claim if succeeds { @round.board.played == (old @round).board.played + [card] }
+  claim if succeeds { @round.board.played == (old @round).board.played + [move] }
 
   // The mover's total goes up by what the card captured, and the other total stays as it was.
   claim if succeeds {
@@ -64,7 +64,7 @@ pub fn Duel.play(edit self, card: Fact) {
     }
   }
 
-  @round.play(card)
+  @round.play(move)
 }
 
 pub fn Duel.round_number(self) -> Int {

@@ -7,7 +7,7 @@ fn Duel.finish_round(edit self) {
       is some(brick) {
     hand = copy @round.hand(@round.mover())
     expect hand.size >= 2
-    @play(Fact { brick, value: hand[0] })
+    @play(Move { brick, card: hand[0] })
   }
 }
 

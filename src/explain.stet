@@ -37,9 +37,9 @@ fn why_undecided(board: Board, brick: Brick) -> Text {
 }
 
 fn why_captured(round: Round, capture: Capture) -> Text {
-  card = round.board.played[capture.turn]
-  played = "{capture.player.title} played {card.value} on {card.brick.name()}"
-  if card.brick == capture.brick { return "{played}." }
+  move = round.board.played[capture.turn]
+  played = "{capture.player.title} played {move.card} on {move.brick.name()}"
+  if move.brick == capture.brick { return "{played}." }
 
   var lines: List<Text> = ["{capture.brick.name()} had to be {capture.value} once {played}:"]
   for step in reasons.steps_to(round, capture) {

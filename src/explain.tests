@@ -1,10 +1,10 @@
 import random
 import ./board { Fact }
-import ./helpers { fact, named, random_history, reached_by_single_sums, round_with, squeezed }
+import ./helpers { move_of, named, random_history, reached_by_single_sums, round_with, squeezed }
 import ./wall { Width, bricks }
 
 test "a single sum is shown with its values" {
-  round = round_with(3, 7, [fact("a1", 5), fact("b1", 2)])
+  round = round_with(3, 7, [move_of("a1", 5), move_of("b1", 2)])
   expect why(round, named("a1")) == "Red played 5 on a1."
   expect why(round, named("a2")) == """
     a2 had to be 4 once Blue played 2 on b1:
@@ -14,7 +14,7 @@ test "a single sum is shown with its values" {
 }
 
 test "a distant capture is shown with its elimination" {
-  round = round_with(3, 7, [fact("a1", 3), fact("a3", 4), fact("c1", 5)])
+  round = round_with(3, 7, [move_of("a1", 3), move_of("a3", 4), move_of("c1", 5)])
   expect distant_notice(round) == "  No single sum gives a2. Type `why a2` to see how it follows."
   expect why(round, named("b1")) == """
     b1 had to be 2 once Red played 5 on c1:
@@ -32,14 +32,14 @@ test "a distant capture is shown with its elimination" {
 }
 
 test "an explanation doesn't change when more cards are played" {
-  early = round_with(4, 3, [fact("a1", 1), fact("a4", 1)])
-  late = round_with(4, 3, [fact("a1", 1), fact("a4", 1), fact("b1", 0), fact("c2", 2)])
+  early = round_with(4, 3, [move_of("a1", 1), move_of("a4", 1)])
+  late = round_with(4, 3, [move_of("a1", 1), move_of("a4", 1), move_of("b1", 0), move_of("c2", 2)])
   expect why(early, named("d1")).ends_with("\n  d1 = a1 + a4 = 1 + 1 = 2")
   expect why(late, named("d1")) == why(early, named("d1"))
 }
 
 test "an undecided brick is shown with two completions that differ on it" {
-  expect why(round_with(2, 7, [fact("a1", 6)]), named("b1")) == """
+  expect why(round_with(2, 7, [move_of("a1", 6)]), named("b1")) == """
     b1 is undecided, since the triangle could still end either way:
 
        6     0
@@ -109,7 +109,8 @@ fn check_equation(line: Str, known: [Fact], board: Board) -> (Fact, List<(Int, T
   numbers = read_sum(values)
   expect numbers.map(term => term.0) == terms.map(term => term.0)
   for at, (times, source) in terms {
-    expect times % hours != 0 and known.has(fact(source, number(numbers[at].1)))
+    expect times % hours != 0
+      and known.has(Fact { brick: named(source), value: number(numbers[at].1) })
   }
 
   total = numbers.sum(((times, value)) => times * number(value))
@@ -120,7 +121,7 @@ fn check_equation(line: Str, known: [Fact], board: Board) -> (Fact, List<(Int, T
       == share(column, named(name)) % hours
   }
 
-  (fact(name, value), terms)
+  (Fact { brick: named(name), value }, terms)
 }
 
 // Checks the lines that lead from what was known when a card was played to one of its captures.
@@ -139,7 +140,7 @@ fn check_chain(lines: [Text], goal: Fact, at_the_time: [Fact], board: Board) {
       expect sources.size == 2 and reached_by_single_sums(sources, board.width).has(found.brick)
     } else {
       expect table == plain_table(found.brick, terms, board)
-      expect sources.all(brick => board.played.any(card => card.brick == brick))
+      expect sources.all(brick => board.played.any(move => move.brick == brick))
       near = reached_by_single_sums(known.map(other => other.brick), board.width)
       expect not near.has(found.brick)
     }
@@ -158,18 +159,18 @@ test "every printed explanation checks out by hand, at any size" (width: Width, 
   finished = history[width - 1]
   var earlier = List<Fact>()
   for turn, round in history {
-    card = round.board.played[turn]
-    played = "{["Red", "Blue"][turn % 2]} played {card.value} on {card.brick.name()}"
-    expect why(finished, card.brick) == "{played}."
+    move = round.board.played[turn]
+    played = "{["Red", "Blue"][turn % 2]} played {move.card} on {move.brick.name()}"
+    expect why(finished, move.brick) == "{played}."
 
     captured = round.captures.map(capture => capture.fact())
-    for goal in captured.filter(other => other != card and not earlier.has(other)) {
+    for goal in captured.filter(other => other != move.fact() and not earlier.has(other)) {
       text = why(finished, goal.brick)
       expect why(round, goal.brick) == text
 
       lines = text.replace("\n     = ", " = ").lines().map(line => squeezed(line))
       expect lines[0] == "{goal.brick.name()} had to be {goal.value} once {played}:"
-      check_chain(lines[1..], goal, earlier + [card], round.board)
+      check_chain(lines[1..], goal, earlier + [move.fact()], round.board)
     }
 
     earlier = captured
@@ -181,7 +182,7 @@ fn check_drawing(drawing: Str, marked: Brick, board: Board) -> Int {
   labels = drawing.lines().map(line => line.words().map(word => Text(word)))
   rows = labels.map(row => row.map(label => number(label.trim_chars(ascii_set("<>")))))
   expect rows.map(row => row.size) == List.filled_by(board.width, row => board.width - row)
-  expect board.played.all(card => rows[card.brick.row][card.brick.column] == card.value)
+  expect board.played.all(move => rows[move.brick.row][move.brick.column] == move.card)
   for brick in bricks(board.width) {
     Brick { row, column } = brick
     expect labels[row][column].starts_with("<") == (brick == marked)

@@ -1,6 +1,6 @@
 // What several modules' tests share.
 import random
-import ./board { Board, Fact }
+import ./board { Board, Move }
 import ./dial { Dial, Hours, Value }
 import ./round { Round }
 import ./wall { Brick, Width, bricks }
@@ -9,17 +9,17 @@ pub fn dial_of(hours: Hours) -> Dial { Dial.of(hours) else panic("{hours} isn't 
 
 pub fn named(name: Str) -> Brick { Brick.from_name(name) else panic("no brick is named {name}") }
 
-pub fn fact(name: Str, value: Value) -> Fact { Fact { brick: named(name), value } }
+pub fn move_of(name: Str, card: Value) -> Move { Move { brick: named(name), card } }
 
 // A move as a player would type it. This is the tests' own spelling, and not the view's.
-pub fn spelled(card: Fact) -> Text { "{card.brick.name()} {card.value}" }
+pub fn spelled(move: Move) -> Text { "{move.brick.name()} {move.card}" }
 
 // Returns the words, with single spaces between them.
 pub fn squeezed(text: Str) -> Text { text.words().list().join(" ") }
 
-pub fn board_with(width: Width, hours: Hours, cards: [Fact]) -> Board {
+pub fn board_with(width: Width, hours: Hours, moves: [Move]) -> Board {
   var board = Board(width, dial_of(hours))
-  for card in cards { board = board.with_card(card) }
+  for move in moves { board = board.with_move(move) }
   board
 }
 
@@ -54,10 +54,10 @@ pub fn common_value(triangles: [Rows], brick: Brick) -> Int? {
   if triangles.all(rows => rows[brick.row][brick.column] == value) { value } else { none }
 }
 
-// Red and Blue play these cards in turn.
-pub fn round_with(width: Width, hours: Hours, cards: [Fact]) -> Round {
-  var round = Round(width, dial_of(hours), cards.map(card => card.value), :red)
-  for card in cards { round.play(card) }
+// Red and Blue play these moves in turn.
+pub fn round_with(width: Width, hours: Hours, moves: [Move]) -> Round {
+  var round = Round(width, dial_of(hours), moves.map(move => move.card), :red)
+  for move in moves { round.play(move) }
   round
 }
 
@@ -67,16 +67,16 @@ pub fn random_dial(edit rng: random.Rng) -> Dial {
 }
 
 // Tries every card on every brick, in the order that breaks ties, and keeps what the rules allow.
-pub fn allowed_moves(round: Round) -> List<Fact> {
+pub fn allowed_moves(round: Round) -> List<Move> {
   bricks(round.board.width)
-    .flat_map(brick => List.filled_by(round.board.dial.hours, value => Fact { brick, value }))
-    .filter(card => round.refusal(card) is none)
+    .flat_map(brick => List.filled_by(round.board.dial.hours, card => Move { brick, card }))
+    .filter(move => round.refusal(move) is none)
 }
 
-pub fn random_move(round: Round, edit rng: random.Rng) -> Fact {
+pub fn random_move(round: Round, edit rng: random.Rng) -> Move {
   open = bricks(round.board.width).filter(brick => round.capture_of(brick) is none)
   hand = round.hand(round.mover())
-  Fact { brick: open[rng.below(open.size)], value: hand[rng.below(hand.size)] }
+  Move { brick: open[rng.below(open.size)], card: hand[rng.below(hand.size)] }
 }
 
 // Adds the third brick of any sum that has two known ones, for as long as there is one.

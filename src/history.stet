@@ -2,29 +2,29 @@
 part proofs/history
 
 import random
-import ./board { Fact }
+import ./board { Move }
 import ./duel { Duel }
 import ./round { Player, Refusal }
 
 pub type RecordedMove {
-  pub readonly card: Fact,
+  pub readonly move: Move,
   pub readonly before: Duel,
   pub readonly rng: random.Rng,  // This is the computer's generator, as the card was played.
 }
-  claim @before.round.refusal(@card) is none
+  claim @before.round.refusal(@move) is none
 
-pub fn RecordedMove.new(card: Fact, before: Duel, rng: random.Rng) -> RecordedMove {
-  proved require before.round.refusal(card) is none
+pub fn RecordedMove.new(move: Move, before: Duel, rng: random.Rng) -> RecordedMove {
+  proved require before.round.refusal(move) is none
 
-  RecordedMove { card, before, rng }
+  RecordedMove { move, before, rng }
 }
 
 pub fn RecordedMove.player(self) -> Player { @before.round.mover() }
 
 // Playing the move gives `next`, either at once or when round 2 is then started.
 pub spec fn RecordedMove.leads_to(self, next: Duel) -> Bool {
-  if not (after_card(@before, @card) returns _) { return false }
-  played = after_card(@before, @card)
+  if not (after_card(@before, @move) returns _) { return false }
+  played = after_card(@before, @move)
   identical(next, played)
     or (played.is_between_rounds()
       and after_break(played) returns _
@@ -49,20 +49,20 @@ pub spec fn is_same_turn(a: Duel, b: Duel) -> Bool {
     and a.round.board.played.size == b.round.board.played.size
 }
 
-// `new_moves` are legal and lead to `new_now`. They're `moves`, but with this card at `changed`.
+// `new_moves` are legal and lead to `new_now`. They're `moves`, but with this move at `changed`.
 pub spec fn is_changed(
   new_moves: [RecordedMove],
   new_now: Duel,
   moves: [RecordedMove],
   now: Duel,
   changed: Int,
-  card: Fact,
+  move: Move,
 ) -> Bool {
   new_moves.size == moves.size
     and is_record_of(new_moves, new_now)
     and is_same_turn(new_now, now)
     and every at, recorded in new_moves {
-      recorded.card == (if at == changed { card } else { moves[at].card })
+      recorded.move == (if at == changed { move } else { moves[at].move })
         and is_same_turn(recorded.before, moves[at].before)
         and identical(recorded.rng, moves[at].rng)
         and (at > changed or identical(recorded.before, moves[at].before))
@@ -70,26 +70,26 @@ pub spec fn is_changed(
 }
 
 // The move at this position couldn't be played again.
-pub data IllegalMove { at: Size, player: Player, card: Fact, reason: Refusal }
+pub data IllegalMove { at: Size, player: Player, move: Move, reason: Refusal }
 
-// Plays the moves that led to `now` again, with another card for the one at `changed`. Returns the
-// new moves, and the duel that they lead to.
+// Plays the moves that led to `now` again, with another in place of the one at `changed`. Returns
+// the new moves, and the duel that they lead to.
 pub fn replay(
   moves: [RecordedMove],
   now: Duel,
   changed: Size,
-  new_card: Fact,
+  new_move: Move,
 ) -> (List<RecordedMove>, Duel) {
   proved require changed < moves.size and is_record_of(moves, now)
   claim never panics
   claim if succeeds {
-    is_changed(result.0, result.1, moves, now, changed, new_card)
+    is_changed(result.0, result.1, moves, now, changed, new_move)
   }
 
   // It fails only if there's no legal way to keep the later moves, and there's never more than one.
   claim every others: List<RecordedMove> {
     every end: Duel {
-      if is_changed(others, end, moves, now, changed, new_card) {
+      if is_changed(others, end, moves, now, changed, new_move) {
         succeeds and identical(result.0, others) and identical(result.1, end)
       }
     }
@@ -101,22 +101,22 @@ pub fn replay(
     invariant is_same_turn(duel, duel_at(moves, now, at))
     invariant if at == changed { identical(duel, moves[changed].before) }
 
-    // Any legal way to keep the moves agrees with the replay so far, since each card has one
+    // Any legal way to keep the moves agrees with the replay so far, since each move has one
     // result.
     invariant every others: List<RecordedMove> {
       every end: Duel {
-        if is_changed(others, end, moves, now, changed, new_card) {
+        if is_changed(others, end, moves, now, changed, new_move) {
           identical(duel, duel_at(others, end, at)) and identical(replayed, others[..at])
         }
       }
     }
 
-    card = if at == changed { new_card } else { moves[at].card }
+    move = if at == changed { new_move } else { moves[at].move }
     prove moves[at].leads_to(duel_at(moves, now, at + 1))
     prove every others: List<RecordedMove> {
       every end: Duel {
-        if is_changed(others, end, moves, now, changed, new_card) {
-          others[at].card == card
+        if is_changed(others, end, moves, now, changed, new_move) {
+          others[at].move == move
             and identical(others[at].before, duel)
             and others[at].leads_to(duel_at(others, end, at + 1))
             and is_same_turn(duel_at(others, end, at + 1), duel_at(moves, now, at + 1))
@@ -125,14 +125,14 @@ pub fn replay(
     }
 
     before = copy duel
-    duel.play(card) catch reason {
-      fail IllegalMove { at, player: before.round.mover(), card, reason }
+    duel.play(move) catch reason {
+      fail IllegalMove { at, player: before.round.mover(), move, reason }
     }
 
-    replayed.push(RecordedMove(card, before, moves[at].rng))
+    replayed.push(RecordedMove(move, before, moves[at].rng))
 
-    prove identical(duel, after_card(before, card))
-    prove is_same_turn(duel, after_card(moves[at].before, moves[at].card))
+    prove identical(duel, after_card(before, move))
+    prove is_same_turn(duel, after_card(moves[at].before, moves[at].move))
 
     // Round 2 starts where it did before, even if it has no move yet.
     was_next = if at + 1 < moves.size { moves[at + 1].before } else { now }

@@ -22,7 +22,7 @@ pub spec fn Step.follows_from_sums(self, width: Width, hours: Hours) -> Bool {
 
 // The fact is that turn's card, or had been captured before it.
 pub spec fn was_known(round: Round, turn: Int, fact: Fact) -> Bool {
-  round.board.played.get(turn) == fact
+  round.board.played.get(turn)?.fact() == fact
     or any capture in round.captures { capture.turn < turn and capture.fact() == fact }
 }
 
@@ -108,11 +108,11 @@ pub fn steps(round: Round, turn: Size) -> List<Step> {
   claim never panics
   claim terminates
 
-  card = round.board.played[turn]
+  move = round.board.played[turn]
   var known = round.captures.filter(capture => capture.turn < turn).map(capture => capture.fact())
-  known.push(card)
+  known.push(move.fact())
   var waiting = round.captures
-    .filter(capture => capture.turn == turn and capture.brick != card.brick)
+    .filter(capture => capture.turn == turn and capture.brick != move.brick)
     .map(capture => capture.fact())
 
   var chain = List<Step>()
@@ -128,7 +128,7 @@ pub fn steps(round: Round, turn: Size) -> List<Step> {
     invariant every step in chain { step.finds_a_capture(round, turn) }
     invariant is_grounded(chain, round, turn)
     invariant every capture in round.captures {
-      if capture.turn == turn and capture.brick != card.brick {
+      if capture.turn == turn and capture.brick != move.brick {
         waiting.has(capture.fact()) or finds(chain, capture.fact())
       }
     }

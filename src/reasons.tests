@@ -1,6 +1,7 @@
+import ./board { Move }
 import ./dial { Value }
 import ./helpers {
-  Small, all_triangles, dial_of, fact, named, random_history, reached_by_single_sums, round_with,
+  Small, all_triangles, dial_of, move_of, named, random_history, reached_by_single_sums, round_with,
 }
 import ./wall { bricks }
 
@@ -13,14 +14,14 @@ fn route(round: Round, name: Str) -> Text {
 }
 
 test "a chain of single sums is followed, and leaves out what it doesn't need" {
-  round = round_with(3, 7, [fact("a1", 3), fact("a3", 4), fact("a2", 5)])
+  round = round_with(3, 7, [move_of("a1", 3), move_of("a3", 4), move_of("a2", 5)])
   expect route(round, "a2") == ""
   expect route(round, "b2") == "b2"
   expect route(round, "c1") == "b1 b2 c1"
 }
 
 test "elimination takes over where single sums run out, and then hands back" {
-  round = round_with(3, 7, [fact("a1", 3), fact("a3", 4), fact("c1", 5)])
+  round = round_with(3, 7, [move_of("a1", 3), move_of("a3", 4), move_of("c1", 5)])
   expect route(round, "a2") == "a2!"
   expect route(round, "b2") == "a2! b2"
 }
@@ -34,13 +35,13 @@ test "every step follows from the sums, and from what was known at the time" (
   for (place, choice) in picks[..small.width] {
     open = bricks(small.width).filter(brick => round.capture_of(brick) is none)
     hand = copy round.hand(round.mover())
-    round.play(Fact { brick: open[Int(place) % open.size], value: hand[Int(choice) % hand.size] })
+    round.play(Move { brick: open[Int(place) % open.size], card: hand[Int(choice) % hand.size] })
   }
 
   triangles = all_triangles(small.width, small.hours)
   for capture in round.captures {
     var known = round.captures.filter(other => other.turn < capture.turn).map(other => other.fact())
-    known.push(round.board.played[capture.turn])
+    known.push(round.board.played[capture.turn].fact())
     for step in steps_to(round, capture) {
       expect step.terms.all(term => known.has(term.known))
       expect step.terms.sum(term => term.times * term.known.value).floor_mod(small.hours)

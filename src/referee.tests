@@ -1,6 +1,6 @@
 // Random duels, in which all that's printed is compared with what a referee expects.
 import random
-import ./board { Board, Fact }
+import ./board { Board, Move }
 import ./explain
 import ./helpers { random_dial, random_move, reached_by_single_sums, spelled, squeezed }
 import ./round { Player }
@@ -31,34 +31,34 @@ fn Referee.position(self) -> Text {
 }
 
 // Returns what has to be announced for the move, before any notice and the position.
-fn Referee.record(edit self, player: Player, card: Fact) -> Text {
-  @board = @board.with_card(card)
+fn Referee.record(edit self, player: Player, move: Move) -> Text {
+  @board = @board.with_move(move)
   edit hand = @hands[Int(player)]
-  _ = hand.remove(hand.find(card.value) else panic("the card isn't held"))
+  _ = hand.remove(hand.find(move.card) else panic("the card isn't held"))
   var points = 0, forced = ""
   for brick in bricks(@board.width) {
     if not @owners.has(brick) and @board.value(brick) is some(value) {
       @owners[brick] = player
       points += value
-      if brick != card.brick { forced.add(" {brick.name()}={value}") }
+      if brick != move.brick { forced.add(" {brick.name()}={value}") }
     }
   }
 
   @totals[Int(player)] += points
-  headline = "{player.title} plays {card.value} on {card.brick.name()} for {points_text(points)}."
+  headline = "{player.title} plays {move.card} on {move.brick.name()} for {points_text(points)}."
   if forced.is_empty() { headline } else { "{headline} It forces{forced}" }
 }
 
 // Returns what a try has to say. It plays every answer, and keeps the first of the richest.
-fn Referee.trial(self, player: Player, card: Fact) -> Text {
+fn Referee.trial(self, player: Player, move: Move) -> Text {
   var tried = copy self
-  report = tried.record(player, card).replace(" plays ", " would play ")
+  report = tried.record(player, move).replace(" plays ", " would play ")
   opponent = player.other()
   var most = -1, answer = ""
   for brick in bricks(@board.width).filter(brick => not tried.owners.has(brick)) {
-    for value in tried.hands[Int(opponent)].sorted() {
+    for card in tried.hands[Int(opponent)].sorted() {
       var answered = copy tried
-      reply = Fact { brick, value }
+      reply = Move { brick, card }
       _ = answered.record(opponent, reply)
       points = answered.totals[Int(opponent)] - tried.totals[Int(opponent)]
       if points > most {
@@ -102,9 +102,9 @@ fn Session.take_turn(edit self, player: Player, is_computer: Bool, edit rng: ran
   if report is some(text) { return text }
 
   expect @prompt() == "{player.title} to play."
-  card = random_move(@duel.round, edit rng)
-  typed = @answer(spelled(card))
-  expect @duel.round.board.played.last() == card
+  move = random_move(@duel.round, edit rng)
+  typed = @answer(spelled(move))
+  expect @duel.round.board.played.last() == move
   typed
 }
 
@@ -141,9 +141,9 @@ test "a referee agrees with all that's printed in a duel of any size" (
       }
 
       report = session.take_turn(player, is_computer[Int(player)], edit rng)
-      card = session.duel.round.board.played[turn]
-      known = referee.owners.keys() + [card.brick]
-      announced = referee.record(player, card)
+      move = session.duel.round.board.played[turn]
+      known = referee.owners.keys() + [move.brick]
+      announced = referee.record(player, move)
       ending = if number == 2 and turn == width - 1 { referee.outcome() } else { "" }
       expect squeezed(report)
         == squeezed("{announced} {referee.notice(known)} {referee.position()} {ending}")

@@ -1,6 +1,6 @@
 // One round of the duel: whose turn it is, the cards in hand, and who has captured what.
 import ./board {
-  Board, Fact, all_cards_force, decided_bricks_stay, history_stays, no_card_was_forced,
+  Board, Fact, Move, all_cards_force, decided_bricks_stay, history_stays, no_card_was_forced,
 }
 import ./dial { Dial, Value }
 import ./wall { Brick, Width, bricks, max_width }
@@ -116,23 +116,23 @@ pub fn Round.score(self, player: Player) -> Int {
   @captures.sum(capture => if capture.player == player { capture.value } else { 0 })
 }
 
-pub fn Round.refusal(self, card: Fact) -> Refusal? {
+pub fn Round.refusal(self, move: Move) -> Refusal? {
   // Any card in hand may go on any brick that isn't forced.
   claim (result is none)
-    == (card.brick.is_in(@board.width)
-      and @hand(@mover()).has(card.value)
-      and not any value: Value { @board.forces(card.brick, value) })
+    == (move.brick.is_in(@board.width)
+      and @hand(@mover()).has(move.card)
+      and not any value: Value { @board.forces(move.brick, value) })
 
-  if not card.brick.is_in(@board.width) { return :no_such_brick }
-  if @board.value(card.brick) is not none { return :already_captured }
-  if not @hand(@mover()).has(card.value) { return :card_not_held }
+  if not move.brick.is_in(@board.width) { return :no_such_brick }
+  if @board.value(move.brick) is not none { return :already_captured }
+  if not @hand(@mover()).has(move.card) { return :card_not_held }
   none
 }
 
 // Plays one of the mover's cards, and captures every brick that it forces.
-pub fn Round.play(edit self, card: Fact) {
+pub fn Round.play(edit self, move: Move) {
   claim never panics
-  claim fails == ((old self).refusal(card) is not none)
+  claim fails == ((old self).refusal(move) is not none)
   claim if fails { identical(self, old self) }
 
   // Earlier captures stand, and the new ones all go to the player who moved.
@@ -149,30 +149,30 @@ pub fn Round.play(edit self, card: Fact) {
 
   // The card goes from that player's hand to the board, and the turn passes.
   claim if succeeds {
-    @board.played == (old @board).played + [card]
+    @board.played == (old @board).played + [move]
       and @mover() == (old self).mover().other()
       and @board.width == (old @board).width
       and @board.dial == (old @board).dial
       and @opener == old @opener
       and is_permutation(
         (old self).hand((old self).mover()),
-        @hand((old self).mover()) + [card.value],
+        @hand((old self).mover()) + [move.card],
       )
       and @hand(@mover()) == (old self).hand(@mover())
   }
 
-  if @refusal(card) is some(reason) { fail reason }
+  if @refusal(move) is some(reason) { fail reason }
   player = @mover()
-  new_board = @board.with_card(card)
-  proof decided_bricks_stay(@board, new_board, card)
+  new_board = @board.with_move(move)
+  proof decided_bricks_stay(@board, new_board, move)
   taken = new_captures(@board, new_board, player)
   prove every capture in @captures { was_forced_on_its_turn(new_board, capture) } by {
-    history_stays(@board, new_board, card, capture.turn, capture.fact())
-    history_stays(@board, new_board, card, capture.turn + 1, capture.fact())
+    history_stays(@board, new_board, move, capture.turn, capture.fact())
+    history_stays(@board, new_board, move, capture.turn + 1, capture.fact())
   }
 
   prove every capture in taken { was_forced_on_its_turn(new_board, capture) } by {
-    history_stays(@board, new_board, card, capture.turn, capture.fact())
+    history_stays(@board, new_board, move, capture.turn, capture.fact())
     all_cards_force(@board, capture.fact())
     all_cards_force(new_board, capture.fact())
   }
@@ -182,7 +182,7 @@ pub fn Round.play(edit self, card: Fact) {
   @captures += taken
   @board = new_board
   edit hand = if player == :red { @red_hand } else { @blue_hand }
-  _ = hand.remove(hand.find(card.value) else panic("the card is in the hand"))
+  _ = hand.remove(hand.find(move.card) else panic("the card is in the hand"))
 }
 
 // Lists the bricks that are decided after a move and weren't before it, in reading order.
@@ -231,12 +231,12 @@ pub proof fn captured_exactly_when_forced(round: Round, brick: Brick, value: Val
 pub proof fn card_captures_its_brick(round: Round, turn: Size) {
   require turn < round.board.played.size
   claim round.capture_of(round.board.played[turn].brick) is some(capture)
-    and capture.value == round.board.played[turn].value
+    and capture.value == round.board.played[turn].card
     and capture.turn == turn
 
-  card = round.board.played[turn]
+  move = round.board.played[turn]
   no_card_was_forced(round.board, turn)
-  captured_exactly_when_forced(round, card.brick, card.value)
+  captured_exactly_when_forced(round, move.brick, move.card)
 }
 
 // When the round is over, every brick is captured, and each is the sum of the two above it.

@@ -2,7 +2,7 @@
 part proofs/session
 
 import random
-import ./board { Fact }
+import ./board { Move }
 import ./command { Command, MoveNumber }
 import ./computer { Level }
 import ./dial { Dial }
@@ -61,23 +61,23 @@ pub spec fn Session.awaits_a_line(self) -> Bool {
   @duel.round.is_over() or @seat_to_move() == :human
 }
 
-// The earlier session's moves stand, and are followed by this card, played in that session's duel.
-spec fn Session.has_recorded(self, card: Fact, earlier: Session) -> Bool {
+// The earlier session's moves stand, and are followed by this one, played in that session's duel.
+spec fn Session.has_recorded(self, move: Move, earlier: Session) -> Bool {
   @moves.last() is some(recorded)
     and identical(@moves, earlier.moves + [recorded])
-    and recorded.card == card
+    and recorded.move == move
     and identical(recorded.before, earlier.duel)
     and identical(recorded.rng, @rng)
 }
 
-// If the earlier session's moves are all legal with this card at that position, then this session
+// If the earlier session's moves are all legal with this one at that position, then this session
 // has just those. Otherwise it has the same moves and the same duel as the earlier one.
-spec fn Session.has_changed(self, at: Int, card: Fact, earlier: Session) -> Bool {
-  (history.is_changed(@moves, @duel, earlier.moves, earlier.duel, at, card)
+spec fn Session.has_changed(self, at: Int, move: Move, earlier: Session) -> Bool {
+  (history.is_changed(@moves, @duel, earlier.moves, earlier.duel, at, move)
       or (identical(@moves, earlier.moves) and identical(@duel, earlier.duel)))
     and every moves: List<RecordedMove> {
       every duel: Duel {
-        if history.is_changed(moves, duel, earlier.moves, earlier.duel, at, card) {
+        if history.is_changed(moves, duel, earlier.moves, earlier.duel, at, move) {
           identical(@moves, moves) and identical(@duel, duel)
         }
       }
@@ -109,17 +109,17 @@ pub fn Session.computer_turn(edit self) -> Text? {
 
   // It makes one move, which a person could have made, and which is the best at that seat's level.
   claim if result is not none {
-    @duel.round.board.played.last() is some(card)
-      and (old @duel).round.refusal(card) is none
+    @duel.round.board.played.last() is some(move)
+      and (old @duel).round.refusal(move) is none
       and (old self).seat_to_move().level is some(level)
-      and computer.is_best((old @duel).round, card, level.depth)
-      and @duel.round.board.played == (old @duel).round.board.played + [card]
-      and @has_recorded(card, old self)
+      and computer.is_best((old @duel).round, move, level.depth)
+      and @duel.round.board.played == (old @duel).round.board.played + [move]
+      and @has_recorded(move, old self)
   }
 
   if @duel.round.is_over() { return none }
-  card = computer.choose(@duel.round, try @mover_seat(@duel).level, edit @rng)
-  @play(card) catch _ { panic("the computer only chooses legal moves") }
+  move = computer.choose(@duel.round, try @mover_seat(@duel).level, edit @rng)
+  @play(move) catch _ { panic("the computer only chooses legal moves") }
 }
 
 pub fn Session.prompt(self) -> Text {
@@ -142,13 +142,13 @@ pub fn Session.answer(edit self, line: Str) -> Text {
   // A legal move is always played, and so is an undo of a person's move, or a change to one that
   // leaves every move legal. Any other line costs nothing, though `next` starts round 2.
   claim match command.parse(line) {
-    some(:play(card)) if (old @duel).round.refusal(card) is none => @duel.round.board.played
-        == (old @duel).round.board.played + [card]
-      and @has_recorded(card, old self)
+    some(:play(move)) if (old @duel).round.refusal(move) is none => @duel.round.board.played
+        == (old @duel).round.board.played + [move]
+      and @has_recorded(move, old self)
     some(:next) if (old @duel).is_between_rounds() =>
       @duel.first_round == (old @duel).round and identical(@moves, old @moves)
-    some(:change(number, card)) if (old self).is_a_persons_number(number) =>
-      @has_changed(number - 1, card, old self)
+    some(:change(number, move)) if (old self).is_a_persons_number(number) =>
+      @has_changed(number - 1, move, old self)
     typed if (old self).undone_by(typed) is some(at) => identical(@duel, (old @moves)[at].before)
       and identical(@rng, (old @moves)[at].rng)
       and identical(@moves, (old @moves)[..at])
@@ -162,14 +162,14 @@ pub fn Session.answer(edit self, line: Str) -> Text {
 
   match typed {
     :play(_) | :try_out(_) | :hint if @duel.round.is_over() => "Every brick has been captured."
-    :play(card) => @play(card) catch reason { refusal_text(@duel.round, reason, card) }
-    :try_out(card) => @try_out(card)
+    :play(move) => @play(move) catch reason { refusal_text(@duel.round, reason, move) }
+    :try_out(move) => @try_out(move)
     :why(brick) if not brick.is_in(@duel.round.board.width) => no_such_brick(brick)
     :why(brick) => explain.why(@duel.round, brick)
     :hint => @hint()
     :review => view.review(study.review(@moves))
     :undo(number) => @undo(number)
-    :change(number, card) => @change(number, card)
+    :change(number, move) => @change(number, move)
     :board => view.position(@duel)
     :next => @next_round()
     :help => view.help(@duel.round.board.dial.hours)
@@ -180,10 +180,10 @@ pub fn Session.answer(edit self, line: Str) -> Text {
   }
 }
 
-fn Session.play(edit self, card: Fact) -> Text {
+fn Session.play(edit self, move: Move) -> Text {
   before = @duel
-  @duel.play(card)
-  @moves.push(RecordedMove(card, before, @rng))
+  @duel.play(move)
+  @moves.push(RecordedMove(move, before, @rng))
   var report: List<Text> = [view.last_move(@duel.round)]
   if explain.distant_notice(@duel.round) is some(notice) { report.push(notice) }
   report.push(view.position(@duel))
@@ -191,18 +191,18 @@ fn Session.play(edit self, card: Fact) -> Text {
   report.join("\n")
 }
 
-fn Session.try_out(self, card: Fact) -> Text {
-  if @duel.round.refusal(card) is some(reason) { return refusal_text(@duel.round, reason, card) }
-  view.tried_move(@duel.round, card)
+fn Session.try_out(self, move: Move) -> Text {
+  if @duel.round.refusal(move) is some(reason) { return refusal_text(@duel.round, reason, move) }
+  view.tried_move(@duel.round, move)
 }
 
-fn refusal_text(round: Round, reason: Refusal, card: Fact) -> Text {
+fn refusal_text(round: Round, reason: Refusal, move: Move) -> Text {
   match reason {
-    :no_such_brick => no_such_brick(card.brick)
+    :no_such_brick => no_such_brick(move.brick)
     :already_captured =>
-      "{card.brick.name()} is already captured. Choose a brick that shows its name."
+      "{move.brick.name()} is already captured. Choose a brick that shows its name."
     :card_not_held =>
-      "You have no {card.value}. Your cards are {view.cards(round.hand(round.mover()))}."
+      "You have no {move.card}. Your cards are {view.cards(round.hand(round.mover()))}."
   }
 }
 
@@ -213,8 +213,8 @@ fn Session.hint(self) -> Text {
   claim before computer.choose(round, level, _) { round == @duel.round and level == :normal }
 
   var rng = random.new(0)
-  card = computer.choose(@duel.round, :normal, edit rng)
-  "Try {card.brick.name()} {card.value}."
+  move = computer.choose(@duel.round, :normal, edit rng)
+  "Try {move.brick.name()} {move.card}."
 }
 
 // Only a move that a person has played can be taken back or changed.
@@ -238,10 +238,10 @@ fn Session.undo(edit self, number: MoveNumber?) -> Text {
 }
 
 // Replaces a person's move and keeps all the later ones, unless one of them would be illegal.
-fn Session.change(edit self, number: MoveNumber, card: Fact) -> Text {
+fn Session.change(edit self, number: MoveNumber, move: Move) -> Text {
   claim identical(self, Session { ..old self, moves: @moves, duel: @duel })
   claim if (old self).is_a_persons_number(number) {
-    @has_changed(number - 1, card, old self)
+    @has_changed(number - 1, move, old self)
   } else {
     identical(self, old self)
   }
@@ -249,14 +249,14 @@ fn Session.change(edit self, number: MoveNumber, card: Fact) -> Text {
   if @number_refusal(number) is some(text) { return text }
   recorded = @moves[number - 1]
   round = recorded.before.round
-  if round.refusal(card) is some(reason) { return refusal_text(round, reason, card) }
-  (moves, duel) = history.replay(@moves, @duel, number - 1, card) catch later {
+  if round.refusal(move) is some(reason) { return refusal_text(round, reason, move) }
+  (moves, duel) = history.replay(@moves, @duel, number - 1, move) catch later {
     return illegal_move_text(later)
   }
 
   @moves = moves
   @duel = duel
-  var report: List<Text> = [view.changed_move(number, card, recorded.card)]
+  var report: List<Text> = [view.changed_move(number, move, recorded.move)]
   if recorded.before.round_number() == 1 and @duel.first_round is some(first) {
     report.push(view.changed_first_round(first))
   }
@@ -267,14 +267,14 @@ fn Session.change(edit self, number: MoveNumber, card: Fact) -> Text {
 }
 
 // The move was legal once, so its brick is in the triangle.
-fn illegal_move_text(move: IllegalMove) -> Text {
-  cause = if move.reason == :card_not_held {
-    "{move.player.title} would have no {move.card.value} left"
+fn illegal_move_text(later: IllegalMove) -> Text {
+  cause = if later.reason == :card_not_held {
+    "{later.player.title} would have no {later.move.card} left"
   } else {
-    "{move.card.brick.name()} would already be captured"
+    "{later.move.brick.name()} would already be captured"
   }
 
-  "That would make move {move.at + 1} illegal: {cause}."
+  "That would make move {later.at + 1} illegal: {cause}."
 }
 
 fn Session.next_round(edit self) -> Text {

@@ -89,7 +89,7 @@ fn openings(seat: Seat, hours: Hours, deal: u64, tries: Size) -> Set<Text> {
 //   5      0 2 3 4   any 4     e1       e1          c2                    a1, a5, d1, d2, e1
 test "the easy, normal and hard seats look exactly 1, 2 and 4 cards ahead" {
   expect openings(:easy, 3, 0, 200)
-    == Set.of(bricks(5).map(brick => spelled(Fact { brick, value: 2 })))
+    == Set.of(bricks(5).map(brick => spelled(Move { brick, card: 2 })))
   expect openings(:normal, 3, 0, 5) == Set.of<Text>(["e1 2"])
   expect openings(:hard, 5, 2, 2) == Set.of<Text>(["c2 4"])
 }
@@ -120,7 +120,7 @@ type Typed =
 fn Typed.line(self) -> Text {
   words = ["hint", "review", "undo", "board", "next", "help"]
   match self {
-    :move(place, number) => spelled(Fact { brick: bricks(4)[place % 10], value: number % 4 })
+    :move(place, number) => spelled(Move { brick: bricks(4)[place % 10], card: number % 4 })
     :try_out(place, number) => "try {Typed.move(place, number).line()}"
     :why(place) => "why {bricks(4)[place % 10].name()}"
     :undo(number) => "undo {number % 8}"

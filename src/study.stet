@@ -1,5 +1,5 @@
 // Looking at moves without making them.
-import ./board { Fact }
+import ./board { Move }
 import ./computer { after, best_above, is_worth, legal_moves, nothing_beats, worth }
 import ./history { RecordedMove }
 import ./round { Player, Round }
@@ -8,66 +8,66 @@ import ./round { Player, Round }
 const max_moves_after = 3
 
 // `better` has the move that was worth the most, and how many points more.
-pub type Verdict = unjudged | best | better(card: Fact, gain: Int)
+pub type Verdict = unjudged | best | better(move: Move, gain: Int)
 
 pub data Reviewed { recorded: RecordedMove, verdict: Verdict }
 
-// What a card scores at once.
-pub fn points(round: Round, card: Fact) -> Int {
-  proved require round.refusal(card) is none
-  claim result == after(round, card).latest_captures().sum(capture => capture.value)
+// What a move scores at once.
+pub fn points(round: Round, move: Move) -> Int {
+  proved require round.refusal(move) is none
+  claim result == after(round, move).latest_captures().sum(capture => capture.value)
 
-  after(round, card).score(round.mover()) - round.score(round.mover())
+  after(round, move).score(round.mover()) - round.score(round.mover())
 }
 
 // Returns the move that scores the most at once, and the first of equals.
-pub fn richest_move(round: Round) -> Fact {
+pub fn richest_move(round: Round) -> Move {
   proved require not round.is_over() and round.has_spare_cards(0)
   claim round.refusal(result) is none
-  claim every other: Fact {
+  claim every other: Move {
     if round.refusal(other) is none { points(round, other) <= points(round, result) }
   }
 
-  legal_moves(round).max_by(card => points(round, card)) else panic("there's a legal move")
+  legal_moves(round).max_by(move => points(round, move)) else panic("there's a legal move")
 }
 
 // Nothing beats a best move. A better one is legal, better by just that much, and can't be beaten.
-pub spec fn is_exact(verdict: Verdict, round: Round, card: Fact) -> Bool {
+pub spec fn is_exact(verdict: Verdict, round: Round, move: Move) -> Bool {
   can_follow = round.board.width - round.board.played.size - 1
   match verdict {
     :unjudged => can_follow > 3
     :best => can_follow <= 3
-      and any lead: Int { is_worth(round, card, lead) and nothing_beats(round, lead) }
+      and any lead: Int { is_worth(round, move, lead) and nothing_beats(round, lead) }
     :better(other, gain) => can_follow <= 3
       and gain > 0
       and round.refusal(other) is none
       and any lead: Int {
-        is_worth(round, card, lead)
+        is_worth(round, move, lead)
           and is_worth(round, other, lead + gain)
           and nothing_beats(round, lead + gain)
       }
   }
 }
 
-// Compares a card with every other that could have been played, by what it's worth in the end.
-pub fn judge(round: Round, card: Fact) -> Verdict {
-  proved require round.refusal(card) is none and round.has_spare_cards(0)
-  claim is_exact(result, round, card)
+// Compares a move with every other that could have been played, by what it's worth in the end.
+pub fn judge(round: Round, move: Move) -> Verdict {
+  proved require round.refusal(move) is none and round.has_spare_cards(0)
+  claim is_exact(result, round, move)
 
   if round.moves_left() - 1 > max_moves_after { return :unjudged }
-  played = worth(round, card)
+  played = worth(round, move)
   best = best_above(round, played) else return :best
-  :better(best.card, best.lead - played)
+  :better(best.move, best.lead - played)
 }
 
 pub fn review(moves: [RecordedMove]) -> List<Reviewed> {
   claim result.size == moves.size
   claim every at, entry in result {
     identical(entry.recorded, moves[at])
-      and is_exact(entry.verdict, moves[at].before.round, moves[at].card)
+      and is_exact(entry.verdict, moves[at].before.round, moves[at].move)
   }
 
-  moves.map(recorded => Reviewed { recorded, verdict: judge(recorded.before.round, recorded.card) })
+  moves.map(recorded => Reviewed { recorded, verdict: judge(recorded.before.round, recorded.move) })
 }
 
 // How many points this move cost this player.

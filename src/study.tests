@@ -1,13 +1,13 @@
 import random
 import ./dial { Dial, Value }
-import ./helpers { allowed_moves, dial_of, fact, random_dial, random_move }
+import ./helpers { allowed_moves, dial_of, move_of, random_dial, random_move }
 import ./duel { Duel }
 import ./wall { Width }
 
 // The mover's lead at the round's end, with every way of getting there played out.
-fn plain_worth(round: Round, card: Fact) -> Int {
+fn plain_worth(round: Round, move: Move) -> Int {
   var next = copy round
-  next.play(card)
+  next.play(move)
   if next.is_over() { return next.score(round.mover()) - next.score(next.mover()) }
   -(allowed_moves(next).map(reply => plain_worth(next, reply)).max() else panic("no move"))
 }
@@ -15,11 +15,11 @@ fn plain_worth(round: Round, card: Fact) -> Int {
 // Checks the verdict on every move that could be made here.
 fn expect_plain_verdicts(round: Round) {
   moves = allowed_moves(round)
-  worths = moves.map(card => plain_worth(round, card))
+  worths = moves.map(move => plain_worth(round, move))
   most = worths.max() else panic("no move")
   best = moves[worths.find(most) else panic("no move")]
-  for at, card in moves {
-    expect judge(round, card)
+  for at, move in moves {
+    expect judge(round, move)
       == if worths[at] == most { :best } else { :better(best, most - worths[at]) }
   }
 }
@@ -57,8 +57,8 @@ fn reviewed_with(gains: [Int]) -> List<Reviewed> {
   var duel = Duel(9, dial_of(7), edit rng)
   gains.map(gain => {
     recorded = RecordedMove(random_move(duel.round, edit rng), duel, random.new(0))
-    duel.play(recorded.card)
-    Reviewed { recorded, verdict: if gain == 0 { :best } else { :better(fact("a1", 0), gain) } }
+    duel.play(recorded.move)
+    Reviewed { recorded, verdict: if gain == 0 { :best } else { :better(move_of("a1", 0), gain) } }
   })
 }
 

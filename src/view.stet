@@ -1,5 +1,5 @@
 // How the game looks. Each function returns whole lines, with no newline after the last.
-import ./board { Fact }
+import ./board { Move }
 import ./computer
 import ./dial { Hours, Value }
 import ./duel { Duel }
@@ -95,10 +95,10 @@ pub fn round_heading(duel: Duel) -> Text {
 pub fn last_move(round: Round) -> Text { "{headline(round, "plays")}{forced_bricks(round)}" }
 
 // Says what a card would capture, and which answer would then score the most.
-pub fn tried_move(round: Round, card: Fact) -> Text {
-  proved require round.refusal(card) is none and round.has_spare_cards(0)
+pub fn tried_move(round: Round, move: Move) -> Text {
+  proved require round.refusal(move) is none and round.has_spare_cards(0)
 
-  next = computer.after(round, card)
+  next = computer.after(round, move)
   report = "{headline(next, "would play")}{forced_bricks(next)}"
   if next.is_over() { return report }
   reply = study.richest_move(next)
@@ -107,9 +107,9 @@ pub fn tried_move(round: Round, card: Fact) -> Text {
 }
 
 // Says what a move now is, and how to put it back if it was something else.
-pub fn changed_move(number: Int, card: Fact, was: Fact) -> Text {
-  report = "Move {number} is now {card.value} on {card.brick.name()}."
-  if card == was { return report }
+pub fn changed_move(number: Int, move: Move, was: Move) -> Text {
+  report = "Move {number} is now {move.card} on {move.brick.name()}."
+  if move == was { return report }
   "{report}\n  To put it back, type `change {number} {as_typed(was)}`, not `undo`."
 }
 
@@ -123,7 +123,7 @@ pub fn review(reviewed: [Reviewed]) -> Text {
     }
 
     number = "{at + 1}".pad_start(4)
-    played = headline(computer.after(recorded.before.round, recorded.card), "plays")
+    played = headline(computer.after(recorded.before.round, recorded.move), "plays")
     lines.push("{number}. {played}{remark(verdict)}")
   }
 
@@ -139,24 +139,24 @@ fn remark(verdict: Verdict) -> Text {
   match verdict {
     :unjudged => ""
     :best => " Best."
-    :better(card, gain) => " Better by {points(gain)}: {as_typed(card)}."
+    :better(move, gain) => " Better by {points(gain)}: {as_typed(move)}."
   }
 }
 
 fn points(count: Int) -> Text { count.with_noun("point", "points") }
 
-fn as_typed(card: Fact) -> Text { "{card.brick.name()} {card.value}" }
+fn as_typed(move: Move) -> Text { "{move.brick.name()} {move.card}" }
 
 fn headline(round: Round, verb: Str) -> Text {
-  card = round.board.played.last() else panic("a card has been played")
+  move = round.board.played.last() else panic("a card has been played")
   gain = points(round.latest_captures().sum(capture => capture.value))
-  "{round.mover().other().title} {verb} {card.value} on {card.brick.name()} for {gain}."
+  "{round.mover().other().title} {verb} {move.card} on {move.brick.name()} for {gain}."
 }
 
 // The lines that follow a headline, if its card forced any brick but its own.
 fn forced_bricks(round: Round) -> Text {
-  card = round.board.played.last() else panic("a card has been played")
-  others = round.latest_captures().filter(capture => capture.brick != card.brick)
+  move = round.board.played.last() else panic("a card has been played")
+  others = round.latest_captures().filter(capture => capture.brick != move.brick)
   if others.is_empty() { return "" }
   lines = others
     .map(capture => "{capture.brick.name()}={capture.value}")

@@ -1,5 +1,5 @@
 import random
-import ./helpers { dial_of, fact, round_with }
+import ./helpers { dial_of, move_of, round_with }
 
 // On a 3-hour clock, each hand has a 0, a 1 and a 2.
 fn small_duel() -> Duel {
@@ -9,10 +9,10 @@ fn small_duel() -> Duel {
 
 test "the position shows who holds each brick" {
   var duel = small_duel()
-  duel.play(fact("a1", 1))
+  duel.play(move_of("a1", 1))
   expect last_move(duel.round) == "Red plays 1 on a1 for 1 point."
 
-  duel.play(fact("a2", 1))
+  duel.play(move_of("a2", 1))
   expect last_move(duel.round) == "Blue plays 1 on a2 for 3 points.\n  It forces b1=2"
   expect position(duel) == """
 
@@ -29,7 +29,8 @@ test "the position shows who holds each brick" {
 
 test "a big capture is listed ten bricks to a line" {
   // The last card joins the two sides of the triangle.
-  round = round_with(7, 11, ["a1", "a2", "a3", "a5", "a6", "a7", "a4"].map(name => fact(name, 0)))
+  round =
+    round_with(7, 11, ["a1", "a2", "a3", "a5", "a6", "a7", "a4"].map(name => move_of(name, 0)))
   expect last_move(round) == """
     Red plays 0 on a4 for 0 points.
       It forces b3=0 b4=0 c2=0 c3=0 c4=0 d1=0 d2=0 d3=0 d4=0 e1=0
@@ -41,7 +42,7 @@ expect round_heading(small_duel())
   == "Round 1 of 2 takes 4 cards. Red plays the first, and Blue the last."
 
 test "two-digit values keep their places in the triangle" {
-  round = round_with(3, 97, [fact("a1", 96), fact("a2", 50)])
+  round = round_with(3, 97, [move_of("a1", 96), move_of("a2", 50)])
   expect triangle(3, brick => brick_label(round, brick)) == """
       [96]  (50)   a3
          (49)   b2

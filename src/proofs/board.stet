@@ -180,11 +180,11 @@ proof fn later_lever_leaves_it_open(board: Board, at: Size, brick: Brick) {
   on_the_clock(board.example, brick, board.width, board.dial.hours)
   on_the_clock(board.levers[at].effect, brick, board.width, board.dial.hours)
   prove pulled.at(brick) != board.example.at(brick)
-  prove every earlier, card in board.played {
-    if earlier < at { pulled.at(card.brick) == card.value }
+  prove every earlier, move in board.played {
+    if earlier < at { pulled.at(move.brick) == move.card }
   } by {
     prove board.levers[at].effect.at(board.levers[earlier].brick) == 0
-    on_the_clock(board.example, card.brick, board.width, board.dial.hours)
+    on_the_clock(board.example, move.brick, board.width, board.dial.hours)
   }
 
   prove board.fits_first_cards(at, pulled)

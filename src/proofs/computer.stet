@@ -5,24 +5,24 @@ part of computer
 proof fn less_is_secured(round: Round, depth: Int, less: Int, more: Int) {
   require less <= more
   decreases max(depth, 0)
-  claim every card: Fact {
-    if secures(round, card, depth, more) { secures(round, card, depth, less) }
+  claim every move: Move {
+    if secures(round, move, depth, more) { secures(round, move, depth, less) }
   } by {
-    if depth > 1 and round.refusal(card) is none and after(round, card) returns _ {
-      less_is_secured(after(round, card), depth - 1, 1 - more, 1 - less)
+    if depth > 1 and round.refusal(move) is none and after(round, move) returns _ {
+      less_is_secured(after(round, move), depth - 1, 1 - more, 1 - less)
     }
   }
 }
 
 // A move is the best if it secures some lead, and no move secures one point more.
 proof fn exact_lead_is_best(round: Round, best: Choice, depth: Int) {
-  require secures(round, best.card, depth, best.lead)
-  require every card: Fact { not secures(round, card, depth, best.lead + 1) }
-  claim is_best(round, best.card, depth)
+  require secures(round, best.move, depth, best.lead)
+  require every move: Move { not secures(round, move, depth, best.lead + 1) }
+  claim is_best(round, best.move, depth)
 
-  prove every other: Fact {
+  prove every other: Move {
     every lead: Int {
-      if secures(round, other, depth, lead) { secures(round, best.card, depth, lead) }
+      if secures(round, other, depth, lead) { secures(round, best.move, depth, lead) }
     }
   } by {
     if lead <= best.lead {
@@ -37,11 +37,11 @@ proof fn exact_lead_is_best(round: Round, best: Choice, depth: Int) {
 pub proof fn worth_looks_to_the_end(round: Round, depth: Int, lead: Int) {
   require depth >= round.moves_left()
   decreases max(depth, 0)
-  claim every card: Fact {
-    secures(round, card, depth, lead) == secures(round, card, round.moves_left(), lead)
+  claim every move: Move {
+    secures(round, move, depth, lead) == secures(round, move, round.moves_left(), lead)
   } by {
-    if depth > 1 and round.refusal(card) is none and after(round, card) returns _ {
-      worth_looks_to_the_end(after(round, card), depth - 1, 1 - lead)
+    if depth > 1 and round.refusal(move) is none and after(round, move) returns _ {
+      worth_looks_to_the_end(after(round, move), depth - 1, 1 - lead)
     }
   }
 }

@@ -1,8 +1,8 @@
 // A duel's two steps, as functions that a claim can call.
 part of history
 
-fn after_card(duel: Duel, card: Fact) -> Duel {
-  proved require duel.round.refusal(card) is none
+fn after_card(duel: Duel, move: Move) -> Duel {
+  proved require duel.round.refusal(move) is none
   claim never panics
   claim terminates
   claim result.round.board.width == duel.round.board.width
@@ -10,7 +10,7 @@ fn after_card(duel: Duel, card: Fact) -> Duel {
   claim result.round_number() == duel.round_number()
 
   var next = copy duel
-  next.play(card) catch _ { panic("the move is legal") }
+  next.play(move) catch _ { panic("the move is legal") }
   next
 }
 
