@@ -3,9 +3,7 @@ part proofs/computer
 
 import random
 import ./board { Move }
-import ./dial { Value }
 import ./round { Round, max_score }
-import ./wall { Brick, bricks }
 
 // `depth` is how many cards it looks ahead, counting its own.
 pub table Level | depth: Int {
@@ -27,8 +25,8 @@ pub spec fn secures(round: Round, move: Move, depth: Int, lead: Int) -> Bool {
   if round.refusal(move) is not none { return false }
 
   // `after` never panics and always ends, so this only leaves out running out of memory.
-  if not (after(round, move) returns _) { return false }
-  next = after(round, move)
+  if not (round.after(move) returns _) { return false }
+  next = round.after(move)
   if depth <= 1 or next.is_over() {
     return next.score(round.mover()) - next.score(round.mover().other()) >= lead
   }
@@ -64,7 +62,7 @@ pub fn choose(round: Round, level: Level, edit rng: random.Rng) -> Move {
   claim never panics except ["deep recursion"]
   claim terminates
 
-  var moves = legal_moves(round)
+  var moves = round.legal_moves()
   rng.shuffle(edit moves)
   if level.depth > 1 { moves = greediest_first(round, moves) }
   best = search(round, moves, level.depth, -unreachable_lead, unreachable_lead)
@@ -77,12 +75,12 @@ pub fn worth(round: Round, move: Move) -> Int {
   proved require round.refusal(move) is none and round.has_spare_cards(0)
   claim is_worth(round, move, result) and -unreachable_lead < result < unreachable_lead
 
-  next = after(round, move)
+  next = round.after(move)
   if next.is_over() {
     return next.score(round.mover()) - next.score(round.mover().other())
   }
 
-  -search(next, legal_moves(next), next.moves_left(), -unreachable_lead, unreachable_lead).lead
+  -search(next, next.legal_moves(), next.moves_left(), -unreachable_lead, unreachable_lead).lead
 }
 
 // Returns the first of the moves that are worth the most, unless that's no more than `floor`.
@@ -95,44 +93,9 @@ pub fn best_above(round: Round, floor: Int) -> Choice? {
     nothing_beats(round, floor)
   }
 
-  best = search(round, legal_moves(round), round.moves_left(), floor, unreachable_lead)
+  best = search(round, round.legal_moves(), round.moves_left(), floor, unreachable_lead)
   proof less_is_secured(round, round.moves_left(), best.lead + 1, max(best.lead, floor) + 1)
   if best.lead > floor { best } else { none }
-}
-
-// Lists the moves by brick, in reading order, and then from the lowest card up.
-pub fn legal_moves(round: Round) -> List<Move> {
-  // The computer considers the very moves that a person may make.
-  claim every move: Move { result.has(move) == (round.refusal(move) is none) }
-  claim if round.has_spare_cards(0) and not round.is_over() { not result.is_empty() }
-
-  var cards = round.hand(round.mover()).sorted()
-  cards.dedup()
-  open = bricks(round.board.width).filter(brick => round.board.value(brick) is none)
-  moves = open.flat_map(brick => cards.map(card => Move { brick, card }))
-  prove every card: Value { cards.has(card) == round.hand(round.mover()).has(card) }
-  prove every brick: Brick {
-    open.has(brick) == (brick.is_in(round.board.width) and round.board.value(brick) is none)
-  }
-
-  prove every move in moves { open.has(move.brick) and cards.has(move.card) }
-  prove every brick in open {
-    every card in cards { moves.has(Move { brick, card }) }
-  }
-
-  moves
-}
-
-pub fn after(round: Round, move: Move) -> Round {
-  proved require round.refusal(move) is none
-  claim never panics
-  claim terminates
-  claim if round.has_spare_cards(0) { result.has_spare_cards(0) }
-  claim result.board.played == round.board.played + [move]
-
-  var next = copy round
-  next.play(move) catch _ { panic("the computer only tries legal moves") }
-  next
 }
 
 // Trying the moves in this order lets the search skip more of them.
@@ -140,7 +103,7 @@ fn greediest_first(round: Round, moves: [Move]) -> List<Move> {
   proved require every move in moves { round.refusal(move) is none }
   claim result.size == moves.size and every move: Move { result.has(move) == moves.has(move) }
 
-  var ranked = moves.map(move => (-after(round, move).score(round.mover()), move))
+  var ranked = moves.map(move => (-round.after(move).score(round.mover()), move))
   ranked.sort_by_int(entry => entry.0)
   ranked.map(entry => entry.1)
 }
@@ -151,7 +114,7 @@ fn replies_to_try(round: Round, answers: [Move], depth: Int) -> List<Move> {
   claim every move: Move { result.has(move) == (round.refusal(move) is none) }
   claim if round.has_spare_cards(0) and not round.is_over() { not result.is_empty() }
 
-  moves = legal_moves(round)
+  moves = round.legal_moves()
   answers.filter(move => round.refusal(move) is none)
     + if depth > 2 { greediest_first(round, moves) } else { moves }
 }
@@ -183,7 +146,7 @@ fn search(round: Round, moves: [Move], depth: Int, floor: Int, ceiling: Int) -> 
     invariant if best.lead > floor { secures(round, best.move, depth, best.lead) }
     invariant every tried in moves[..at] { not secures(round, tried, depth, best.lead + 1) }
 
-    next = after(round, move)
+    next = round.after(move)
     lead = if depth == 1 or next.is_over() {
       next.score(mover) - next.score(mover.other())
     } else {

@@ -1,3 +1,4 @@
+import ./dial { Value }
 import ./helpers { allowed_moves, dial_of, move_of, random_move }
 
 // The mover's lead after this move and the best replies, with nothing skipped.

@@ -185,6 +185,42 @@ pub fn Round.play(edit self, move: Move) {
   _ = hand.remove(hand.find(move.card) else panic("the card is in the hand"))
 }
 
+// Lists the moves by brick, in reading order, and then from the lowest card up.
+pub fn Round.legal_moves(self) -> List<Move> {
+  // These are the very moves that a person may make.
+  claim every move: Move { result.has(move) == (@refusal(move) is none) }
+  claim if @has_spare_cards(0) and not @is_over() { not result.is_empty() }
+
+  var cards = @hand(@mover()).sorted()
+  cards.dedup()
+  open = bricks(@board.width).filter(brick => @board.value(brick) is none)
+  moves = open.flat_map(brick => cards.map(card => Move { brick, card }))
+  prove every card: Value { cards.has(card) == @hand(@mover()).has(card) }
+  prove every brick: Brick {
+    open.has(brick) == (brick.is_in(@board.width) and @board.value(brick) is none)
+  }
+
+  prove every move in moves { open.has(move.brick) and cards.has(move.card) }
+  prove every brick in open {
+    every card in cards { moves.has(Move { brick, card }) }
+  }
+
+  moves
+}
+
+// Returns the round that this move would lead to.
+pub fn Round.after(self, move: Move) -> Round {
+  proved require @refusal(move) is none
+  claim never panics
+  claim terminates
+  claim if @has_spare_cards(0) { result.has_spare_cards(0) }
+  claim result.board.played == @board.played + [move]
+
+  var next = copy self
+  next.play(move) catch _ { panic("the move is legal") }
+  next
+}
+
 // Lists the bricks that are decided after a move and weren't before it, in reading order.
 fn new_captures(old_board: Board, new_board: Board, player: Player) -> List<Capture> {
   require old_board.width == new_board.width

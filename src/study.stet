@@ -1,6 +1,6 @@
 // Looking at moves without making them.
 import ./board { Move }
-import ./computer { after, best_above, is_worth, legal_moves, nothing_beats, worth }
+import ./computer { best_above, is_worth, nothing_beats, worth }
 import ./history { RecordedMove }
 import ./round { Player, Round }
 
@@ -15,9 +15,9 @@ pub data Reviewed { recorded: RecordedMove, verdict: Verdict }
 // What a move scores at once.
 pub fn points(round: Round, move: Move) -> Int {
   proved require round.refusal(move) is none
-  claim result == after(round, move).latest_captures().sum(capture => capture.value)
+  claim result == round.after(move).latest_captures().sum(capture => capture.value)
 
-  after(round, move).score(round.mover()) - round.score(round.mover())
+  round.after(move).score(round.mover()) - round.score(round.mover())
 }
 
 // Returns the move that scores the most at once, and the first of equals.
@@ -28,7 +28,7 @@ pub fn richest_move(round: Round) -> Move {
     if round.refusal(other) is none { points(round, other) <= points(round, result) }
   }
 
-  legal_moves(round).max_by(move => points(round, move)) else panic("there's a legal move")
+  round.legal_moves().max_by(move => points(round, move)) else panic("there's a legal move")
 }
 
 // Nothing beats a best move. A better one is legal, better by just that much, and can't be beaten.

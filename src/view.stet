@@ -1,6 +1,5 @@
 // How the game looks. Each function returns whole lines, with no newline after the last.
 import ./board { Move }
-import ./computer
 import ./dial { Hours, Value }
 import ./duel { Duel }
 import ./round { Player, Round }
@@ -98,7 +97,7 @@ pub fn last_move(round: Round) -> Text { "{headline(round, "plays")}{forced_bric
 pub fn tried_move(round: Round, move: Move) -> Text {
   proved require round.refusal(move) is none and round.has_spare_cards(0)
 
-  next = computer.after(round, move)
+  next = round.after(move)
   report = "{headline(next, "would play")}{forced_bricks(next)}"
   if next.is_over() { return report }
   reply = study.richest_move(next)
@@ -123,7 +122,7 @@ pub fn review(reviewed: [Reviewed]) -> Text {
     }
 
     number = "{at + 1}".pad_start(4)
-    played = headline(computer.after(recorded.before.round, recorded.move), "plays")
+    played = headline(recorded.before.round.after(recorded.move), "plays")
     lines.push("{number}. {played}{remark(verdict)}")
   }
 

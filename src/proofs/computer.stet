@@ -8,8 +8,8 @@ proof fn less_is_secured(round: Round, depth: Int, less: Int, more: Int) {
   claim every move: Move {
     if secures(round, move, depth, more) { secures(round, move, depth, less) }
   } by {
-    if depth > 1 and round.refusal(move) is none and after(round, move) returns _ {
-      less_is_secured(after(round, move), depth - 1, 1 - more, 1 - less)
+    if depth > 1 and round.refusal(move) is none and round.after(move) returns _ {
+      less_is_secured(round.after(move), depth - 1, 1 - more, 1 - less)
     }
   }
 }
@@ -40,8 +40,8 @@ pub proof fn worth_looks_to_the_end(round: Round, depth: Int, lead: Int) {
   claim every move: Move {
     secures(round, move, depth, lead) == secures(round, move, round.moves_left(), lead)
   } by {
-    if depth > 1 and round.refusal(move) is none and after(round, move) returns _ {
-      worth_looks_to_the_end(after(round, move), depth - 1, 1 - lead)
+    if depth > 1 and round.refusal(move) is none and round.after(move) returns _ {
+      worth_looks_to_the_end(round.after(move), depth - 1, 1 - lead)
     }
   }
 }
