@@ -19,6 +19,9 @@ pub data Capture { brick: Brick, value: Value, player: Player, turn: Size }
 
 pub fn Capture.fact(self) -> Fact { Fact { brick: @brick, value: @value } }
 
+// What a move did. `forced` has the bricks that it captured, other than its own.
+pub data ScoredMove { player: Player, move: Move, points: Int, forced: List<Capture> }
+
 // No score is above this, since each cell of a wall is captured at most once.
 pub const max_score = 98 * max_width * max_width
 
@@ -100,6 +103,21 @@ pub fn Round.capture_of(self, brick: Brick) -> Capture? {
 // Lists what the latest card captured.
 pub fn Round.latest_captures(self) -> List<Capture> {
   @captures.filter(capture => capture.turn == @board.played.size - 1)
+}
+
+// What the latest card scored. It builds no list, since a try asks this of every answer.
+pub fn Round.latest_points(self) -> Int {
+  claim result == @latest_captures().sum(capture => capture.value)
+
+  @captures.sum(capture => if capture.turn == @board.played.size - 1 { capture.value } else { 0 })
+}
+
+pub fn Round.latest_move(self) -> ScoredMove {
+  require not @board.played.is_empty()
+
+  move = @board.played[@board.played.size - 1]
+  forced = @latest_captures().filter(capture => capture.brick != move.brick)
+  ScoredMove { player: @mover().other(), move, points: @latest_points(), forced }
 }
 
 pub fn Round.score(self, player: Player) -> Int {
@@ -215,6 +233,7 @@ pub fn Round.after(self, move: Move) -> Round {
   claim terminates
   claim if @has_spare_cards(0) { result.has_spare_cards(0) }
   claim result.board.played == @board.played + [move]
+  claim result.score(@mover()) == @score(@mover()) + result.latest_points()
 
   var next = copy self
   next.play(move) catch _ { panic("the move is legal") }

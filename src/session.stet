@@ -184,7 +184,7 @@ fn Session.play(edit self, move: Move) -> Text {
   before = @duel
   @duel.play(move)
   @moves.push(RecordedMove(move, before, @rng))
-  var report: List<Text> = [view.last_move(@duel.round)]
+  var report: List<Text> = [view.played_move(@duel.round.latest_move())]
   if explain.distant_notice(@duel.round) is some(notice) { report.push(notice) }
   report.push(view.position(@duel))
   if @duel.is_over() { report.push(view.outcome(@duel)) }
@@ -193,7 +193,7 @@ fn Session.play(edit self, move: Move) -> Text {
 
 fn Session.try_out(self, move: Move) -> Text {
   if @duel.round.refusal(move) is some(reason) { return refusal_text(@duel.round, reason, move) }
-  view.tried_move(@duel.round, move)
+  view.tried_move(study.try_out(@duel.round, move))
 }
 
 fn refusal_text(round: Round, reason: Refusal, move: Move) -> Text {

@@ -2,7 +2,7 @@
 import ./board { Move }
 import ./computer { best_above, is_worth, nothing_beats, worth }
 import ./history { RecordedMove }
-import ./round { Player, Round }
+import ./round { Player, Round, ScoredMove }
 
 // A move is judged only if at most this many can follow it in its round.
 const max_moves_after = 3
@@ -10,25 +10,33 @@ const max_moves_after = 3
 // `better` has the move that was worth the most, and how many points more.
 pub type Verdict = unjudged | best | better(move: Move, gain: Int)
 
-pub data Reviewed { recorded: RecordedMove, verdict: Verdict }
+pub data Reviewed { recorded: RecordedMove, scored: ScoredMove, verdict: Verdict }
 
-// What a move scores at once.
-pub fn points(round: Round, move: Move) -> Int {
-  proved require round.refusal(move) is none
-  claim result == round.after(move).latest_captures().sum(capture => capture.value)
+// A move that would end the round has no answer.
+pub data Trial { tried: ScoredMove, richest_answer: ScoredMove? }
 
-  round.after(move).score(round.mover()) - round.score(round.mover())
+// Works out what a move would capture, and which answer would then score the most.
+pub fn try_out(round: Round, move: Move) -> Trial {
+  proved require round.refusal(move) is none and round.has_spare_cards(0)
+
+  next = round.after(move)
+  tried = next.latest_move()
+  if next.is_over() { return Trial { tried, richest_answer: none } }
+  Trial { tried, richest_answer: next.after(richest_move(next)).latest_move() }
 }
 
 // Returns the move that scores the most at once, and the first of equals.
-pub fn richest_move(round: Round) -> Move {
+fn richest_move(round: Round) -> Move {
   proved require not round.is_over() and round.has_spare_cards(0)
   claim round.refusal(result) is none
   claim every other: Move {
-    if round.refusal(other) is none { points(round, other) <= points(round, result) }
+    if round.refusal(other) is none {
+      round.after(other).latest_points() <= round.after(result).latest_points()
+    }
   }
 
-  round.legal_moves().max_by(move => points(round, move)) else panic("there's a legal move")
+  round.legal_moves().max_by(move => round.after(move).latest_points())
+    else panic("there's a legal move")
 }
 
 // Nothing beats a best move. A better one is legal, better by just that much, and can't be beaten.
@@ -67,7 +75,11 @@ pub fn review(moves: [RecordedMove]) -> List<Reviewed> {
       and is_exact(entry.verdict, moves[at].before.round, moves[at].move)
   }
 
-  moves.map(recorded => Reviewed { recorded, verdict: judge(recorded.before.round, recorded.move) })
+  moves.map(recorded => {
+    round = recorded.before.round
+    scored = round.after(recorded.move).latest_move()
+    Reviewed { recorded, scored, verdict: judge(round, recorded.move) }
+  })
 }
 
 // How many points this move cost this player.

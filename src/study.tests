@@ -58,7 +58,8 @@ fn reviewed_with(gains: [Int]) -> List<Reviewed> {
   gains.map(gain => {
     recorded = RecordedMove(random_move(duel.round, edit rng), duel, random.new(0))
     duel.play(recorded.move)
-    Reviewed { recorded, verdict: if gain == 0 { :best } else { :better(move_of("a1", 0), gain) } }
+    verdict = if gain == 0 { Verdict.best } else { :better(move_of("a1", 0), gain) }
+    Reviewed { recorded, scored: duel.round.latest_move(), verdict }
   })
 }
 

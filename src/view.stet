@@ -1,9 +1,12 @@
-// How the game looks. Each function returns whole lines, with no newline after the last.
+// How the game looks. Other modules work things out, and this one words them.
+//
+// A reply's lines are joined by newlines, and main adds the last one. So a text that starts or ends
+// with a newline, as `position` does, has a blank line there.
 import ./board { Move }
 import ./dial { Hours, Value }
 import ./duel { Duel }
-import ./round { Player, Round }
-import ./study { Reviewed, Verdict }
+import ./round { Player, Round, ScoredMove }
+import ./study { Reviewed, Trial, Verdict }
 import ./wall { Brick, Width }
 
 pub fn help(hours: Hours) -> Text {
@@ -68,7 +71,7 @@ pub fn cards(hand: [Value]) -> Text { hand.map(card => "{card}").join(" ") }
 
 fn standing(duel: Duel, player: Player) -> Text {
   name = marked(player, player.title).pad_end(6)
-  total = points(duel.total(player)).pad_end(12)
+  total = as_points(duel.total(player)).pad_end(12)
   "  {name}  {total} cards: {cards(duel.round.hand(player))}"
 }
 
@@ -90,19 +93,15 @@ pub fn round_heading(duel: Duel) -> Text {
   "Round {number} of 2 takes {width} cards. {opener.title} plays the first, and {closer} the last."
 }
 
-// Says what the latest card captured.
-pub fn last_move(round: Round) -> Text { "{headline(round, "plays")}{forced_bricks(round)}" }
+pub fn played_move(scored: ScoredMove) -> Text { capture_lines(scored, "plays").join("\n") }
 
-// Says what a card would capture, and which answer would then score the most.
-pub fn tried_move(round: Round, move: Move) -> Text {
-  proved require round.refusal(move) is none and round.has_spare_cards(0)
+pub fn tried_move(trial: Trial) -> Text {
+  var lines = capture_lines(trial.tried, "would play")
+  if trial.richest_answer is some(ScoredMove { player, move, points, .. }) {
+    lines.push("  {player.title}'s richest answer is {as_typed(move)}, for {as_points(points)}.")
+  }
 
-  next = round.after(move)
-  report = "{headline(next, "would play")}{forced_bricks(next)}"
-  if next.is_over() { return report }
-  reply = study.richest_move(next)
-  gain = points(study.points(next, reply))
-  "{report}\n  {next.mover().title}'s richest answer is {as_typed(reply)}, for {gain}."
+  lines.join("\n")
 }
 
 // Says what a move now is, and how to put it back if it was something else.
@@ -116,14 +115,13 @@ pub fn changed_move(number: Int, move: Move, was: Move) -> Text {
 pub fn review(reviewed: [Reviewed]) -> Text {
   if reviewed.is_empty() { return "No card has been played yet." }
   var lines = List<Text>()
-  for at, Reviewed { recorded, verdict } in reviewed {
+  for at, Reviewed { recorded, scored, verdict } in reviewed {
     if recorded.before.round.board.played.is_empty() {
       lines.push("Round {recorded.before.round_number()}")
     }
 
     number = "{at + 1}".pad_start(4)
-    played = headline(recorded.before.round.after(recorded.move), "plays")
-    lines.push("{number}. {played}{remark(verdict)}")
+    lines.push("{number}. {headline(scored, "plays")}{remark(verdict)}")
   }
 
   for player in [Player.red, :blue] {
@@ -138,30 +136,29 @@ fn remark(verdict: Verdict) -> Text {
   match verdict {
     :unjudged => ""
     :best => " Best."
-    :better(move, gain) => " Better by {points(gain)}: {as_typed(move)}."
+    :better(move, gain) => " Better by {as_points(gain)}: {as_typed(move)}."
   }
 }
 
-fn points(count: Int) -> Text { count.with_noun("point", "points") }
+fn as_points(count: Int) -> Text { count.with_noun("point", "points") }
 
 fn as_typed(move: Move) -> Text { "{move.brick.name()} {move.card}" }
 
-fn headline(round: Round, verb: Str) -> Text {
-  move = round.board.played.last() else panic("a card has been played")
-  gain = points(round.latest_captures().sum(capture => capture.value))
-  "{round.mover().other().title} {verb} {move.card} on {move.brick.name()} for {gain}."
+fn headline(scored: ScoredMove, verb: Str) -> Text {
+  ScoredMove { player, move, points, .. } = scored
+  "{player.title} {verb} {move.card} on {move.brick.name()} for {as_points(points)}."
 }
 
-// The lines that follow a headline, if its card forced any brick but its own.
-fn forced_bricks(round: Round) -> Text {
-  move = round.board.played.last() else panic("a card has been played")
-  others = round.latest_captures().filter(capture => capture.brick != move.brick)
-  if others.is_empty() { return "" }
-  lines = others
-    .map(capture => "{capture.brick.name()}={capture.value}")
-    .chunks(10)
-    .map(line => line.join(" "))
-  "\n  It forces {lines.join("\n            ")}"
+// A move's headline, and then the other bricks that it forced, ten to a line.
+fn capture_lines(scored: ScoredMove, verb: Str) -> List<Text> {
+  var lines: List<Text> = [headline(scored, verb)]
+  forced = scored.forced.map(capture => "{capture.brick.name()}={capture.value}")
+  for at, bricks in forced.chunks(10) {
+    label = if at == 0 { "It forces" } else { "" }
+    lines.push("  {label.pad_end(9)} {bricks.join(" ")}")
+  }
+
+  lines
 }
 
 pub fn outcome(duel: Duel) -> Text {
