@@ -1,4 +1,7 @@
 // What's kept of each move, so that it can be reviewed, taken back or changed.
+//
+// Moves are numbered from 1, through both rounds. Other modules know a move by its number, and
+// leave its place in the list to this one.
 part proofs/history
 
 import random
@@ -7,19 +10,31 @@ import ./duel { Duel }
 import ./round { Player, Refusal }
 
 pub type RecordedMove {
+  pub readonly number: Size,
   pub readonly move: Move,
   pub readonly before: Duel,
   pub readonly rng: random.Rng,  // This is the computer's generator, as the card was played.
 }
   claim @before.round.refusal(@move) is none
 
-pub fn RecordedMove.new(move: Move, before: Duel, rng: random.Rng) -> RecordedMove {
+pub fn RecordedMove.player(self) -> Player { @before.round.mover() }
+
+fn place_of(number: Size) -> Int { number - 1 }
+
+// Adds a move that was played in the duel `before`, and gives it the next number.
+pub fn record(edit moves: List<RecordedMove>, move: Move, before: Duel, rng: random.Rng) {
   proved require before.round.refusal(move) is none
 
-  RecordedMove { move, before, rng }
+  moves.push(RecordedMove { number: moves.size + 1, move, before, rng })
 }
 
-pub fn RecordedMove.player(self) -> Player { @before.round.mover() }
+// Returns none if that move hasn't been played.
+pub fn find(moves: [RecordedMove], number: Size) -> read RecordedMove? {
+  moves.get(place_of(number))
+}
+
+// Removes this move, and all after it.
+pub fn erase_from(edit moves: List<RecordedMove>, number: Size) { moves.truncate(place_of(number)) }
 
 // Playing the move gives `next`, either at once or when round 2 is then started.
 pub spec fn RecordedMove.leads_to(self, next: Duel) -> Bool {
@@ -36,9 +51,12 @@ pub spec fn duel_at(moves: [RecordedMove], now: Duel, count: Int) -> Duel {
   if 0 <= count < moves.size { moves[count].before } else { now }
 }
 
-// Each move, played by the rules, gives the duel of the next one, and the last gives `now`.
+// The moves are numbered in order. Each, played by the rules, gives the duel of the next one, and
+// the last gives `now`.
 pub spec fn is_record_of(moves: [RecordedMove], now: Duel) -> Bool {
-  every at, recorded in moves { recorded.leads_to(duel_at(moves, now, at + 1)) }
+  every at, recorded in moves {
+    recorded.number == at + 1 and recorded.leads_to(duel_at(moves, now, at + 1))
+  }
 }
 
 // It's the same player's turn, at the same point in the same round.
@@ -49,7 +67,8 @@ pub spec fn is_same_turn(a: Duel, b: Duel) -> Bool {
     and a.round.board.played.size == b.round.board.played.size
 }
 
-// `new_moves` are legal and lead to `new_now`. They're `moves`, but with this move at `changed`.
+// `new_moves` are legal and lead to `new_now`. They're `moves`, but with this as move number
+// `changed`.
 pub spec fn is_changed(
   new_moves: [RecordedMove],
   new_now: Duel,
@@ -62,17 +81,20 @@ pub spec fn is_changed(
     and is_record_of(new_moves, new_now)
     and is_same_turn(new_now, now)
     and every at, recorded in new_moves {
-      recorded.move == (if at == changed { move } else { moves[at].move })
+      recorded.move == (if recorded.number == changed { move } else { moves[at].move })
         and is_same_turn(recorded.before, moves[at].before)
         and identical(recorded.rng, moves[at].rng)
-        and (at > changed or identical(recorded.before, moves[at].before))
+        and (recorded.number > changed or identical(recorded.before, moves[at].before))
     }
 }
 
-// The move at this position couldn't be played again.
-pub data IllegalMove { at: Size, player: Player, move: Move, reason: Refusal }
+// Why a move can't be taken back or changed.
+pub type Objection = no_persons_move | not_played(number: Size) | computers_move(number: Size)
 
-// Plays the moves that led to `now` again, with another in place of the one at `changed`. Returns
+// The move with this number couldn't be played again.
+pub data IllegalMove { number: Size, player: Player, move: Move, reason: Refusal }
+
+// Plays the moves that led to `now` again, with another in place of move number `changed`. Returns
 // the new moves, and the duel that they lead to.
 pub fn replay(
   moves: [RecordedMove],
@@ -80,7 +102,7 @@ pub fn replay(
   changed: Size,
   new_move: Move,
 ) -> (List<RecordedMove>, Duel) {
-  proved require changed < moves.size and is_record_of(moves, now)
+  proved require 1 <= changed <= moves.size and is_record_of(moves, now)
   claim never panics
   claim if succeeds {
     is_changed(result.0, result.1, moves, now, changed, new_move)
@@ -95,11 +117,12 @@ pub fn replay(
     }
   }
 
-  var replayed = copy moves[..changed], duel = copy moves[changed].before
-  for at in changed..moves.size {
+  start = place_of(changed)
+  var replayed = copy moves[..start], duel = copy moves[start].before
+  for at in start..moves.size {
     invariant replayed.size == at and is_record_of(replayed, duel)
     invariant is_same_turn(duel, duel_at(moves, now, at))
-    invariant if at == changed { identical(duel, moves[changed].before) }
+    invariant if at == start { identical(duel, moves[start].before) }
 
     // Any legal way to keep the moves agrees with the replay so far, since each move has one
     // result.
@@ -111,7 +134,7 @@ pub fn replay(
       }
     }
 
-    move = if at == changed { new_move } else { moves[at].move }
+    move = if at == start { new_move } else { moves[at].move }
     prove moves[at].leads_to(duel_at(moves, now, at + 1))
     prove every others: List<RecordedMove> {
       every end: Duel {
@@ -126,10 +149,10 @@ pub fn replay(
 
     before = copy duel
     duel.play(move) catch reason {
-      fail IllegalMove { at, player: before.round.mover(), move, reason }
+      fail IllegalMove { number: moves[at].number, player: before.round.mover(), move, reason }
     }
 
-    replayed.push(RecordedMove(move, before, moves[at].rng))
+    record(edit replayed, move, before, moves[at].rng)
 
     prove identical(duel, after_card(before, move))
     prove is_same_turn(duel, after_card(moves[at].before, moves[at].move))

@@ -8,7 +8,7 @@ import ./computer { Level }
 import ./dial { Dial }
 import ./duel { Duel }
 import ./explain
-import ./history { IllegalMove, RecordedMove }
+import ./history { IllegalMove, Objection, RecordedMove }
 import ./round { Refusal, Round }
 import ./study
 import ./view
@@ -24,7 +24,7 @@ pub table Seat | level: Level? {
 
 pub type Session {
   pub readonly duel: Duel,
-  pub readonly moves: List<RecordedMove> = [],  // These run through both rounds, so move 1 is at 0.
+  pub readonly moves: List<RecordedMove> = [],
   pub readonly red: Seat,
   pub readonly blue: Seat,
   rng: random.Rng,
@@ -70,14 +70,14 @@ spec fn Session.has_recorded(self, move: Move, earlier: Session) -> Bool {
     and identical(recorded.rng, @rng)
 }
 
-// If the earlier session's moves are all legal with this one at that position, then this session
-// has just those. Otherwise it has the same moves and the same duel as the earlier one.
-spec fn Session.has_changed(self, at: Int, move: Move, earlier: Session) -> Bool {
-  (history.is_changed(@moves, @duel, earlier.moves, earlier.duel, at, move)
+// If the earlier session's moves are all legal with this one in place of that number, then this
+// session has just those. Otherwise it has the same moves and the same duel as the earlier one.
+spec fn Session.has_changed(self, number: Int, move: Move, earlier: Session) -> Bool {
+  (history.is_changed(@moves, @duel, earlier.moves, earlier.duel, number, move)
       or (identical(@moves, earlier.moves) and identical(@duel, earlier.duel)))
     and every moves: List<RecordedMove> {
       every duel: Duel {
-        if history.is_changed(moves, duel, earlier.moves, earlier.duel, at, move) {
+        if history.is_changed(moves, duel, earlier.moves, earlier.duel, number, move) {
           identical(@moves, moves) and identical(@duel, duel)
         }
       }
@@ -92,13 +92,25 @@ spec fn Session.is_a_persons_number(self, number: Int) -> Bool {
   1 <= number <= @moves.size and @is_by_a_person(@moves[number - 1])
 }
 
-// The position of the first move that a command takes back, or none if it takes back nothing.
+// The number of the first move that a command takes back, or none if it takes back nothing.
 spec fn Session.undone_by(self, typed: Command?) -> Int? {
   match typed {
-    some(:undo(none)) => @moves.find_last_where(recorded => @is_by_a_person(recorded))
-    some(:undo(some(number))) if @is_a_persons_number(number) => number - 1
+    some(:undo(none))
+      if @moves.find_last_where(recorded => @is_by_a_person(recorded)) is some(at) => at + 1
+    some(:undo(some(number))) if @is_a_persons_number(number) => number
     else => none
   }
+}
+
+// This is the earlier session as it was just before that move, and it's a person's turn.
+spec fn Session.has_gone_back_to(self, number: Int, earlier: Session) -> Bool {
+  at = number - 1
+  0 <= at < earlier.moves.size
+    and identical(@duel, earlier.moves[at].before)
+    and identical(@rng, earlier.moves[at].rng)
+    and identical(@moves, earlier.moves[..at])
+    and not @duel.round.is_over()
+    and @seat_to_move() == :human
 }
 
 // Makes a move if it's the computer's turn, and returns none if it isn't.
@@ -148,12 +160,8 @@ pub fn Session.answer(edit self, line: Str) -> Text {
     some(:next) if (old @duel).is_between_rounds() =>
       @duel.first_round == (old @duel).round and identical(@moves, old @moves)
     some(:change(number, move)) if (old self).is_a_persons_number(number) =>
-      @has_changed(number - 1, move, old self)
-    typed if (old self).undone_by(typed) is some(at) => identical(@duel, (old @moves)[at].before)
-      and identical(@rng, (old @moves)[at].rng)
-      and identical(@moves, (old @moves)[..at])
-      and not @duel.round.is_over()
-      and @seat_to_move() == :human
+      @has_changed(number, move, old self)
+    typed if (old self).undone_by(typed) is some(number) => @has_gone_back_to(number, old self)
     else => identical(@duel, old @duel) and identical(@moves, old @moves)
   }
 
@@ -183,7 +191,7 @@ pub fn Session.answer(edit self, line: Str) -> Text {
 fn Session.play(edit self, move: Move) -> Text {
   before = @duel
   @duel.play(move)
-  @moves.push(RecordedMove(move, before, @rng))
+  history.record(edit @moves, move, before, @rng)
   var report: List<Text> = [view.played_move(@duel.round.latest_move())]
   if explain.distant_notice(@duel.round) is some(notice) { report.push(notice) }
   report.push(view.position(@duel))
@@ -217,40 +225,53 @@ fn Session.hint(self) -> Text {
   "Try {move.brick.name()} {move.card}."
 }
 
-// Only a move that a person has played can be taken back or changed.
-fn Session.number_refusal(self, number: Size) -> Text? {
-  recorded = @moves.get(number - 1) else return "Move {number} hasn't been played."
-  if @mover_seat(recorded.before) != :human { return "Move {number} was the computer's." }
-  none
+fn Session.was_a_persons(self, recorded: RecordedMove) -> Bool {
+  @mover_seat(recorded.before) == :human
 }
 
-// Takes back a person's move and all after it. With no number, that's the latest of them.
-fn Session.undo(edit self, number: MoveNumber?) -> Text {
-  latest = @moves.find_last_where(recorded => @mover_seat(recorded.before) == :human)
-  wanted = number else latest.map(at => at + 1) else return "There's no move to take back."
-  if @number_refusal(wanted) is some(text) { return text }
+// Only a move that a person has played can be taken back or changed. With no number, this finds
+// the latest of them.
+fn Session.persons_move(self, wanted: MoveNumber?) -> RecordedMove {
+  number = wanted else {
+    return @moves.last_where(recorded => @was_a_persons(recorded))
+      else fail Objection.no_persons_move
+  }
 
-  recorded = @moves[wanted - 1]
-  @duel = recorded.before
-  @rng = recorded.rng
-  @moves.truncate(wanted - 1)
-  "Back to move {wanted}, in round {@duel.round_number()}.\n{view.position(@duel)}"
+  recorded = history.find(@moves, number) else fail Objection.not_played(number)
+  if not @was_a_persons(recorded) { fail Objection.computers_move(number) }
+  recorded
+}
+
+// Takes back a person's move and all after it.
+fn Session.undo(edit self, number: MoveNumber?) -> Text {
+  undone = @persons_move(number) catch objection { return objection_text(objection) }
+  @duel = undone.before
+  @rng = undone.rng
+  history.erase_from(edit @moves, undone.number)
+  "Back to move {undone.number}, in round {@duel.round_number()}.\n{view.position(@duel)}"
+}
+
+fn objection_text(objection: Objection) -> Text {
+  match objection {
+    :no_persons_move => "There's no move to take back."
+    :not_played(number) => "Move {number} hasn't been played."
+    :computers_move(number) => "Move {number} was the computer's."
+  }
 }
 
 // Replaces a person's move and keeps all the later ones, unless one of them would be illegal.
 fn Session.change(edit self, number: MoveNumber, move: Move) -> Text {
   claim identical(self, Session { ..old self, moves: @moves, duel: @duel })
   claim if (old self).is_a_persons_number(number) {
-    @has_changed(number - 1, move, old self)
+    @has_changed(number, move, old self)
   } else {
     identical(self, old self)
   }
 
-  if @number_refusal(number) is some(text) { return text }
-  recorded = @moves[number - 1]
+  recorded = @persons_move(number) catch objection { return objection_text(objection) }
   round = recorded.before.round
   if round.refusal(move) is some(reason) { return refusal_text(round, reason, move) }
-  (moves, duel) = history.replay(@moves, @duel, number - 1, move) catch later {
+  (moves, duel) = history.replay(@moves, @duel, number, move) catch later {
     return illegal_move_text(later)
   }
 
@@ -274,7 +295,7 @@ fn illegal_move_text(later: IllegalMove) -> Text {
     "{later.move.brick.name()} would already be captured"
   }
 
-  "That would make move {later.at + 1} illegal: {cause}."
+  "That would make move {later.number} illegal: {cause}."
 }
 
 fn Session.next_round(edit self) -> Text {

@@ -12,6 +12,9 @@ pub type Verdict = unjudged | best | better(move: Move, gain: Int)
 
 pub data Reviewed { recorded: RecordedMove, scored: ScoredMove, verdict: Verdict }
 
+// `costliest` has Red's costliest move and then Blue's, leaving out a player who has none.
+pub data Review { moves: List<Reviewed>, costliest: List<RecordedMove> }
+
 // A move that would end the round has no answer.
 pub data Trial { tried: ScoredMove, richest_answer: ScoredMove? }
 
@@ -68,18 +71,21 @@ pub fn judge(round: Round, move: Move) -> Verdict {
   :better(best.move, best.lead - played)
 }
 
-pub fn review(moves: [RecordedMove]) -> List<Reviewed> {
-  claim result.size == moves.size
-  claim every at, entry in result {
+pub fn review(moves: [RecordedMove]) -> Review {
+  claim result.moves.size == moves.size
+  claim every at, entry in result.moves {
     identical(entry.recorded, moves[at])
       and is_exact(entry.verdict, moves[at].before.round, moves[at].move)
   }
 
-  moves.map(recorded => {
+  reviewed = moves.map(recorded => {
     round = recorded.before.round
     scored = round.after(recorded.move).latest_move()
     Reviewed { recorded, scored, verdict: judge(round, recorded.move) }
   })
+
+  costly = Player.all.filter_map(player => reviewed[try costliest(reviewed, player)].recorded)
+  Review { moves: reviewed, costliest: costly }
 }
 
 // How many points this move cost this player.
@@ -88,7 +94,7 @@ fn Reviewed.cost(self, player: Player) -> Int {
 }
 
 // Finds the earliest of the moves that cost a player the most, if any cost them anything.
-pub fn costliest(reviewed: [Reviewed], player: Player) -> Int? {
+fn costliest(reviewed: [Reviewed], player: Player) -> Int? {
   claim if result is some(found) {
     0 <= found < reviewed.size
       and reviewed[found].recorded.player() == player

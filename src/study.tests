@@ -55,8 +55,10 @@ test "a move isn't judged if more than three can follow it" (seed: u64) {
 fn reviewed_with(gains: [Int]) -> List<Reviewed> {
   var rng = random.new(0)
   var duel = Duel(9, dial_of(7), edit rng)
+  var moves = List<RecordedMove>()
   gains.map(gain => {
-    recorded = RecordedMove(random_move(duel.round, edit rng), duel, random.new(0))
+    history.record(edit moves, random_move(duel.round, edit rng), duel, random.new(0))
+    recorded = moves[moves.size - 1]
     duel.play(recorded.move)
     verdict = if gain == 0 { Verdict.best } else { :better(move_of("a1", 0), gain) }
     Reviewed { recorded, scored: duel.round.latest_move(), verdict }

@@ -6,7 +6,7 @@ import ./board { Move }
 import ./dial { Hours, Value }
 import ./duel { Duel }
 import ./round { Player, Round, ScoredMove }
-import ./study { Reviewed, Trial, Verdict }
+import ./study { Review, Reviewed, Trial, Verdict }
 import ./wall { Brick, Width }
 
 pub fn help(hours: Hours) -> Text {
@@ -112,21 +112,20 @@ pub fn changed_move(number: Int, move: Move, was: Move) -> Text {
 }
 
 // Lists every move under its round, and then each player's costliest.
-pub fn review(reviewed: [Reviewed]) -> Text {
-  if reviewed.is_empty() { return "No card has been played yet." }
+pub fn review(studied: Review) -> Text {
+  if studied.moves.is_empty() { return "No card has been played yet." }
   var lines = List<Text>()
-  for at, Reviewed { recorded, scored, verdict } in reviewed {
+  for Reviewed { recorded, scored, verdict } in studied.moves {
     if recorded.before.round.board.played.is_empty() {
       lines.push("Round {recorded.before.round_number()}")
     }
 
-    number = "{at + 1}".pad_start(4)
+    number = "{recorded.number}".pad_start(4)
     lines.push("{number}. {headline(scored, "plays")}{remark(verdict)}")
   }
 
-  for player in [Player.red, :blue] {
-    at = study.costliest(reviewed, player) else continue
-    lines.push("{player.title}'s costliest was move {at + 1}.")
+  for recorded in studied.costliest {
+    lines.push("{recorded.player().title}'s costliest was move {recorded.number}.")
   }
 
   lines.join("\n")
