@@ -8,11 +8,10 @@ import ./computer { Level }
 import ./dial { Dial }
 import ./duel { Duel }
 import ./explain
-import ./history { IllegalMove, Objection, RecordedMove }
-import ./round { Refusal, Round }
+import ./history { Objection, RecordedMove }
 import ./study
 import ./view
-import ./wall { Brick, Width }
+import ./wall { Width }
 
 // Who plays a side.
 pub table Seat | level: Level? {
@@ -43,11 +42,7 @@ pub fn Session.new(width: Width, dial: Dial, red: Seat, blue: Seat, seed: u64) -
   Session { duel, red, blue, rng }
 }
 
-pub fn Session.opening(self) -> Text {
-  "{view.help(@duel.round.board.dial.hours)}\n\n{@round_opening()}"
-}
-
-fn Session.round_opening(self) -> Text { "{view.round_heading(@duel)}\n{view.position(@duel)}" }
+pub fn Session.opening(self) -> Text { view.opening(@duel) }
 
 fn Session.mover_seat(self, duel: Duel) -> Seat {
   if duel.round.mover() == :red { @red } else { @blue }
@@ -134,11 +129,7 @@ pub fn Session.computer_turn(edit self) -> Text? {
   @play(move) catch _ { panic("the computer only chooses legal moves") }
 }
 
-pub fn Session.prompt(self) -> Text {
-  if @duel.is_over() { return "Ask why about any brick, or type quit to leave." }
-  if @duel.is_between_rounds() { return "Ask why about any brick, or type next for round 2." }
-  "{@duel.round.mover().title} to play."
-}
+pub fn Session.prompt(self) -> Text { view.prompt(@duel) }
 
 pub fn Session.answer(edit self, line: Str) -> Text {
   // Nobody can type a move for the computer's seat.
@@ -165,14 +156,13 @@ pub fn Session.answer(edit self, line: Str) -> Text {
     else => identical(@duel, old @duel) and identical(@moves, old @moves)
   }
 
-  typed = command.parse(line)
-    else return "Type a move such as `a1 3`, a question such as `why a1`, or help."
+  typed = command.parse(line) else return view.not_a_command
 
   match typed {
-    :play(_) | :try_out(_) | :hint if @duel.round.is_over() => "Every brick has been captured."
-    :play(move) => @play(move) catch reason { refusal_text(@duel.round, reason, move) }
+    :play(_) | :try_out(_) | :hint if @duel.round.is_over() => view.round_is_over
+    :play(move) => @play(move) catch reason { view.refused_move(@duel.round, reason, move) }
     :try_out(move) => @try_out(move)
-    :why(brick) if not brick.is_in(@duel.round.board.width) => no_such_brick(brick)
+    :why(brick) if not brick.is_in(@duel.round.board.width) => view.no_such_brick(brick)
     :why(brick) => explain.why(@duel.round, brick)
     :hint => @hint()
     :review => view.review(study.review(@moves))
@@ -183,7 +173,7 @@ pub fn Session.answer(edit self, line: Str) -> Text {
     :help => view.help(@duel.round.board.dial.hours)
     :quit => {
       @has_quit = true
-      "Goodbye."
+      view.goodbye
     }
   }
 }
@@ -192,37 +182,23 @@ fn Session.play(edit self, move: Move) -> Text {
   before = @duel
   @duel.play(move)
   history.record(edit @moves, move, before, @rng)
-  var report: List<Text> = [view.played_move(@duel.round.latest_move())]
-  if explain.distant_notice(@duel.round) is some(notice) { report.push(notice) }
-  report.push(view.position(@duel))
-  if @duel.is_over() { report.push(view.outcome(@duel)) }
-  report.join("\n")
+  view.played_move(@duel.round.latest_move(), explain.distant_notice(@duel.round), @duel)
 }
 
 fn Session.try_out(self, move: Move) -> Text {
-  if @duel.round.refusal(move) is some(reason) { return refusal_text(@duel.round, reason, move) }
+  if @duel.round.refusal(move) is some(reason) {
+    return view.refused_move(@duel.round, reason, move)
+  }
+
   view.tried_move(study.try_out(@duel.round, move))
 }
-
-fn refusal_text(round: Round, reason: Refusal, move: Move) -> Text {
-  match reason {
-    :no_such_brick => no_such_brick(move.brick)
-    :already_captured =>
-      "{move.brick.name()} is already captured. Choose a brick that shows its name."
-    :card_not_held =>
-      "You have no {move.card}. Your cards are {view.cards(round.hand(round.mover()))}."
-  }
-}
-
-fn no_such_brick(brick: Brick) -> Text { "This triangle has no brick {brick.name()}." }
 
 // A hint has its own generator, so asking for one doesn't change how the computer plays.
 fn Session.hint(self) -> Text {
   claim before computer.choose(round, level, _) { round == @duel.round and level == :normal }
 
   var rng = random.new(0)
-  move = computer.choose(@duel.round, :normal, edit rng)
-  "Try {move.brick.name()} {move.card}."
+  view.hint(computer.choose(@duel.round, :normal, edit rng))
 }
 
 fn Session.was_a_persons(self, recorded: RecordedMove) -> Bool {
@@ -244,19 +220,11 @@ fn Session.persons_move(self, wanted: MoveNumber?) -> RecordedMove {
 
 // Takes back a person's move and all after it.
 fn Session.undo(edit self, number: MoveNumber?) -> Text {
-  undone = @persons_move(number) catch objection { return objection_text(objection) }
+  undone = @persons_move(number) catch objection { return view.refused_revision(objection) }
   @duel = undone.before
   @rng = undone.rng
   history.erase_from(edit @moves, undone.number)
-  "Back to move {undone.number}, in round {@duel.round_number()}.\n{view.position(@duel)}"
-}
-
-fn objection_text(objection: Objection) -> Text {
-  match objection {
-    :no_persons_move => "There's no move to take back."
-    :not_played(number) => "Move {number} hasn't been played."
-    :computers_move(number) => "Move {number} was the computer's."
-  }
+  view.undone_move(undone.number, @duel)
 }
 
 // Replaces a person's move and keeps all the later ones, unless one of them would be illegal.
@@ -268,39 +236,21 @@ fn Session.change(edit self, number: MoveNumber, move: Move) -> Text {
     identical(self, old self)
   }
 
-  recorded = @persons_move(number) catch objection { return objection_text(objection) }
+  recorded = @persons_move(number) catch objection { return view.refused_revision(objection) }
   round = recorded.before.round
-  if round.refusal(move) is some(reason) { return refusal_text(round, reason, move) }
+  if round.refusal(move) is some(reason) { return view.refused_move(round, reason, move) }
   (moves, duel) = history.replay(@moves, @duel, number, move) catch later {
-    return illegal_move_text(later)
+    return view.illegal_later_move(later)
   }
 
   @moves = moves
   @duel = duel
-  var report: List<Text> = [view.changed_move(number, move, recorded.move)]
-  if recorded.before.round_number() == 1 and @duel.first_round is some(first) {
-    report.push(view.changed_first_round(first))
-  }
-
-  report.push(view.position(@duel))
-  if @duel.is_over() { report.push(view.outcome(@duel)) }
-  report.join("\n")
-}
-
-// The move was legal once, so its brick is in the triangle.
-fn illegal_move_text(later: IllegalMove) -> Text {
-  cause = if later.reason == :card_not_held {
-    "{later.player.title} would have no {later.move.card} left"
-  } else {
-    "{later.move.brick.name()} would already be captured"
-  }
-
-  "That would make move {later.number} illegal: {cause}."
+  view.changed_move(recorded, move, @duel)
 }
 
 fn Session.next_round(edit self) -> Text {
   if @duel.is_over() { return view.outcome(@duel) }
-  if not @duel.is_between_rounds() { return "This round isn't over yet." }
+  if not @duel.is_between_rounds() { return view.round_is_not_over }
   @duel.start_second_round()
-  @round_opening()
+  view.round_opening(@duel)
 }

@@ -7,14 +7,15 @@ fn small_duel() -> Duel {
   Duel(4, dial_of(3), edit rng)
 }
 
+fn last_move(round: Round) -> Text { capture_lines(round.latest_move(), "plays").join("\n") }
+
 test "the position shows who holds each brick" {
   var duel = small_duel()
   duel.play(move_of("a1", 1))
-  expect played_move(duel.round.latest_move()) == "Red plays 1 on a1 for 1 point."
+  expect last_move(duel.round) == "Red plays 1 on a1 for 1 point."
 
   duel.play(move_of("a2", 1))
-  expect played_move(duel.round.latest_move())
-    == "Blue plays 1 on a2 for 3 points.\n  It forces b1=2"
+  expect last_move(duel.round) == "Blue plays 1 on a2 for 3 points.\n  It forces b1=2"
   expect position(duel) == """
 
       [1]   (1)    a3    a4
@@ -32,7 +33,7 @@ test "a big capture is listed ten bricks to a line" {
   // The last card joins the two sides of the triangle.
   round =
     round_with(7, 11, ["a1", "a2", "a3", "a5", "a6", "a7", "a4"].map(name => move_of(name, 0)))
-  expect played_move(round.latest_move()) == """
+  expect last_move(round) == """
     Red plays 0 on a4 for 0 points.
       It forces b3=0 b4=0 c2=0 c3=0 c4=0 d1=0 d2=0 d3=0 d4=0 e1=0
                 e2=0 e3=0 f1=0 f2=0 g1=0
