@@ -7,7 +7,7 @@ part proofs/history
 import random
 import ./board { Move }
 import ./duel { Duel }
-import ./round { Player, Refusal }
+import ./round { Player, Refusal, Round }
 
 pub type RecordedMove {
   pub readonly number: Size,
@@ -89,7 +89,13 @@ pub spec fn is_changed(
 }
 
 // Why a move can't be taken back or changed.
-pub type Objection = no_persons_move | not_played(number: Size) | computers_move(number: Size)
+pub type Objection =
+  | no_persons_move
+  | not_played(number: Size)
+  | computers_move(number: Size)
+  // The new move was illegal in its time.
+  | illegal_then(round: Round, reason: Refusal, move: Move)
+  | illegal_later(IllegalMove)
 
 // The move with this number couldn't be played again.
 pub data IllegalMove { number: Size, player: Player, move: Move, reason: Refusal }

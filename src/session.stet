@@ -1,5 +1,6 @@
-// A duel as a conversation: each line that's typed gets some lines in reply.
-part proofs/session
+// A duel as a conversation: each line that's typed gets some lines in reply. The rules of undo and
+// change are in revise.stet, and the words are in view.stet.
+part revise, specs/session, proofs/session
 
 import random
 import ./board { Move }
@@ -46,66 +47,6 @@ pub fn Session.opening(self) -> Text { view.opening(@duel) }
 
 fn Session.mover_seat(self, duel: Duel) -> Seat {
   if duel.round.mover() == :red { @red } else { @blue }
-}
-
-pub spec fn Session.seat_to_move(self) -> Seat {
-  if @duel.round.mover() == :red { @red } else { @blue }
-}
-
-pub spec fn Session.awaits_a_line(self) -> Bool {
-  @duel.round.is_over() or @seat_to_move() == :human
-}
-
-// The earlier session's moves stand, and are followed by this one, played in that session's duel.
-spec fn Session.has_recorded(self, move: Move, earlier: Session) -> Bool {
-  @moves.last() is some(recorded)
-    and identical(@moves, earlier.moves + [recorded])
-    and recorded.move == move
-    and identical(recorded.before, earlier.duel)
-    and identical(recorded.rng, @rng)
-}
-
-// If the earlier session's moves are all legal with this one in place of that number, then this
-// session has just those. Otherwise it has the same moves and the same duel as the earlier one.
-spec fn Session.has_changed(self, number: Int, move: Move, earlier: Session) -> Bool {
-  (history.is_changed(@moves, @duel, earlier.moves, earlier.duel, number, move)
-      or (identical(@moves, earlier.moves) and identical(@duel, earlier.duel)))
-    and every moves: List<RecordedMove> {
-      every duel: Duel {
-        if history.is_changed(moves, duel, earlier.moves, earlier.duel, number, move) {
-          identical(@moves, moves) and identical(@duel, duel)
-        }
-      }
-    }
-}
-
-spec fn Session.is_by_a_person(self, recorded: RecordedMove) -> Bool {
-  (if recorded.before.round.mover() == :red { @red } else { @blue }) == :human
-}
-
-spec fn Session.is_a_persons_number(self, number: Int) -> Bool {
-  1 <= number <= @moves.size and @is_by_a_person(@moves[number - 1])
-}
-
-// The number of the first move that a command takes back, or none if it takes back nothing.
-spec fn Session.undone_by(self, typed: Command?) -> Int? {
-  match typed {
-    some(:undo(none))
-      if @moves.find_last_where(recorded => @is_by_a_person(recorded)) is some(at) => at + 1
-    some(:undo(some(number))) if @is_a_persons_number(number) => number
-    else => none
-  }
-}
-
-// This is the earlier session as it was just before that move, and it's a person's turn.
-spec fn Session.has_gone_back_to(self, number: Int, earlier: Session) -> Bool {
-  at = number - 1
-  0 <= at < earlier.moves.size
-    and identical(@duel, earlier.moves[at].before)
-    and identical(@rng, earlier.moves[at].rng)
-    and identical(@moves, earlier.moves[..at])
-    and not @duel.round.is_over()
-    and @seat_to_move() == :human
 }
 
 // Makes a move if it's the computer's turn, and returns none if it isn't.
@@ -201,51 +142,14 @@ fn Session.hint(self) -> Text {
   view.hint(computer.choose(@duel.round, :normal, edit rng))
 }
 
-fn Session.was_a_persons(self, recorded: RecordedMove) -> Bool {
-  @mover_seat(recorded.before) == :human
-}
-
-// Only a move that a person has played can be taken back or changed. With no number, this finds
-// the latest of them.
-fn Session.persons_move(self, wanted: MoveNumber?) -> RecordedMove {
-  number = wanted else {
-    return @moves.last_where(recorded => @was_a_persons(recorded))
-      else fail Objection.no_persons_move
-  }
-
-  recorded = history.find(@moves, number) else fail Objection.not_played(number)
-  if not @was_a_persons(recorded) { fail Objection.computers_move(number) }
-  recorded
-}
-
-// Takes back a person's move and all after it.
 fn Session.undo(edit self, number: MoveNumber?) -> Text {
-  undone = @persons_move(number) catch objection { return view.refused_revision(objection) }
-  @duel = undone.before
-  @rng = undone.rng
-  history.erase_from(edit @moves, undone.number)
+  undone = @take_back(number) catch objection { return view.refused_revision(objection) }
   view.undone_move(undone.number, @duel)
 }
 
-// Replaces a person's move and keeps all the later ones, unless one of them would be illegal.
 fn Session.change(edit self, number: MoveNumber, move: Move) -> Text {
-  claim identical(self, Session { ..old self, moves: @moves, duel: @duel })
-  claim if (old self).is_a_persons_number(number) {
-    @has_changed(number, move, old self)
-  } else {
-    identical(self, old self)
-  }
-
-  recorded = @persons_move(number) catch objection { return view.refused_revision(objection) }
-  round = recorded.before.round
-  if round.refusal(move) is some(reason) { return view.refused_move(round, reason, move) }
-  (moves, duel) = history.replay(@moves, @duel, number, move) catch later {
-    return view.illegal_later_move(later)
-  }
-
-  @moves = moves
-  @duel = duel
-  view.changed_move(recorded, move, @duel)
+  was = @replace_move(number, move) catch objection { return view.refused_revision(objection) }
+  view.changed_move(was, move, @duel)
 }
 
 fn Session.next_round(edit self) -> Text {

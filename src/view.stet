@@ -213,16 +213,19 @@ pub fn changed_move(was: RecordedMove, move: Move, duel: Duel) -> Text {
   lines.join("\n")
 }
 
+// Says why an undo or a change wasn't made.
 pub fn refused_revision(objection: Objection) -> Text {
   match objection {
     :no_persons_move => "There's no move to take back."
     :not_played(number) => "Move {number} hasn't been played."
     :computers_move(number) => "Move {number} was the computer's."
+    :illegal_then(round, reason, move) => refused_move(round, reason, move)
+    :illegal_later(later) => illegal_later_move(later)
   }
 }
 
 // The move was legal once, so its brick is in the triangle.
-pub fn illegal_later_move(later: IllegalMove) -> Text {
+fn illegal_later_move(later: IllegalMove) -> Text {
   cause = if later.reason == :card_not_held {
     "{later.player.title} would have no {later.move.card} left"
   } else {
