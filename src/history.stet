@@ -22,7 +22,7 @@ pub fn RecordedMove.player(self) -> Player { @before.round.mover() }
 fn place_of(number: Size) -> Int { number - 1 }
 
 // Adds a move that was played in the duel `before`, and gives it the next number.
-pub fn record(edit moves: List<RecordedMove>, move: Move, before: Duel, rng: random.Rng) {
+pub fn record(edit moves: List<RecordedMove>, move: Move, take before: Duel, rng: random.Rng) {
   proved require before.round.refusal(move) is none
 
   moves.push(RecordedMove { number: moves.size + 1, move, before, rng })
@@ -125,6 +125,7 @@ pub fn replay(
 
   start = place_of(changed)
   var replayed = copy moves[..start], duel = copy moves[start].before
+  replayed.reserve(moves.size - start)
   for at in start..moves.size {
     invariant replayed.size == at and is_record_of(replayed, duel)
     invariant is_same_turn(duel, duel_at(moves, now, at))
@@ -158,9 +159,9 @@ pub fn replay(
       fail IllegalMove { number: moves[at].number, player: before.round.mover(), move, reason }
     }
 
+    prove identical(duel, after_card(before, move))
     record(edit replayed, move, before, moves[at].rng)
 
-    prove identical(duel, after_card(before, move))
     prove is_same_turn(duel, after_card(moves[at].before, moves[at].move))
 
     // Round 2 starts where it did before, even if it has no move yet.

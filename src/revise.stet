@@ -1,13 +1,13 @@
 // The rules of undo and change. Each fails with an Objection, and then alters nothing.
 part of session
 
-// Takes back a person's move and all after it, and returns that move.
-fn Session.take_back(edit self, number: MoveNumber?) -> RecordedMove {
-  undone = @persons_move(number)
-  @duel = undone.before
-  @rng = undone.rng
-  history.erase_from(edit @moves, undone.number)
-  undone
+// Takes back a person's move and all after it, and returns that move's number.
+fn Session.take_back(edit self, wanted: MoveNumber?) -> Size {
+  RecordedMove { number, before, rng, .. } = @persons_move(wanted)
+  @duel = before
+  @rng = rng
+  history.erase_from(edit @moves, number)
+  number
 }
 
 // Replaces a person's move and keeps all the later ones, unless one of them would be illegal.
@@ -20,7 +20,7 @@ fn Session.replace_move(edit self, number: MoveNumber, move: Move) -> RecordedMo
     identical(self, old self)
   }
 
-  was = @persons_move(number)
+  was = copy @persons_move(number)
   round = was.before.round
   if round.refusal(move) is some(reason) { fail Objection.illegal_then(round, reason, move) }
   (moves, duel) = history.replay(@moves, @duel, number, move) catch later {
@@ -34,7 +34,7 @@ fn Session.replace_move(edit self, number: MoveNumber, move: Move) -> RecordedMo
 
 // Only a move that a person has played can be taken back or changed. With no number, this finds
 // the latest of them.
-fn Session.persons_move(self, wanted: MoveNumber?) -> RecordedMove {
+fn Session.persons_move(self, wanted: MoveNumber?) -> read RecordedMove {
   number = wanted else {
     return @moves.last_where(recorded => @was_a_persons(recorded))
       else fail Objection.no_persons_move

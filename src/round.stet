@@ -116,7 +116,8 @@ pub fn Round.latest_move(self) -> ScoredMove {
   require not @board.played.is_empty()
 
   move = @board.played[@board.played.size - 1]
-  forced = @latest_captures().filter(capture => capture.brick != move.brick)
+  var forced = @latest_captures()
+  forced.retain(capture => capture.brick != move.brick)
   ScoredMove { player: @mover().other(), move, points: @latest_points(), forced }
 }
 

@@ -144,7 +144,7 @@ fn Session.hint(self) -> Text {
 
 fn Session.undo(edit self, number: MoveNumber?) -> Text {
   undone = @take_back(number) catch objection { return view.refused_revision(objection) }
-  view.undone_move(undone.number, @duel)
+  view.undone_move(undone, @duel)
 }
 
 fn Session.change(edit self, number: MoveNumber, move: Move) -> Text {

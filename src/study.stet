@@ -12,8 +12,8 @@ pub type Verdict = unjudged | best | better(move: Move, gain: Int)
 
 pub data Reviewed { recorded: RecordedMove, scored: ScoredMove, verdict: Verdict }
 
-// `costliest` has Red's costliest move and then Blue's, leaving out a player who has none.
-pub data Review { moves: List<Reviewed>, costliest: List<RecordedMove> }
+// `costliest` has the number of Red's costliest move and then of Blue's, if they have one.
+pub data Review { moves: List<Reviewed>, costliest: List<(Player, Size)> }
 
 // A move that would end the round has no answer.
 pub data Trial { tried: ScoredMove, richest_answer: ScoredMove? }
@@ -84,7 +84,11 @@ pub fn review(moves: [RecordedMove]) -> Review {
     Reviewed { recorded, scored, verdict: judge(round, recorded.move) }
   })
 
-  costly = Player.all.filter_map(player => reviewed[try costliest(reviewed, player)].recorded)
+  costly = Player.all.filter_map(player => {
+    at = try costliest(reviewed, player)
+    (player, reviewed[at].recorded.number)
+  })
+
   Review { moves: reviewed, costliest: costly }
 }
 

@@ -177,8 +177,8 @@ pub fn review(studied: Review) -> Text {
     lines.push("{number}. {headline(scored, "plays")}{remark(verdict)}")
   }
 
-  for recorded in studied.costliest {
-    lines.push("{recorded.player().title}'s costliest was move {recorded.number}.")
+  for (player, number) in studied.costliest {
+    lines.push("{player.title}'s costliest was move {number}.")
   }
 
   lines.join("\n")
