@@ -37,6 +37,9 @@ pub fn change_back_leaves_no_trace(
   was = start.moves[number - 1].move
   var session = copy start
   _ = session.change(number, move)
+
+  // The moves at the start are a legal way to put the old move back, and there's only one.
+  prove history.is_changed(start.moves, start.duel, session.moves, session.duel, number, was)
   _ = session.computer_turn()
   _ = session.change(number, was)
   proof_only(identical(session, start))
