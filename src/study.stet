@@ -18,9 +18,23 @@ pub data Review { moves: List<Reviewed>, costliest: List<(Player, Size)> }
 // A move that would end the round has no answer.
 pub data Trial { tried: ScoredMove, richest_answer: ScoredMove? }
 
+// The move is legal, and no other scores more at once.
+spec fn is_richest(round: Round, move: Move) -> Bool {
+  round.refusal(move) is none and every other: Move {
+    if round.refusal(other) is none {
+      round.after(other).latest_points() <= round.after(move).latest_points()
+    }
+  }
+}
+
 // Works out what a move would capture, and which answer would then score the most.
 pub fn try_out(round: Round, move: Move) -> Trial {
   proved require round.refusal(move) is none and round.has_spare_cards(0)
+  claim if result.richest_answer is some(answer) {
+    is_richest(round.after(move), answer.move)
+  } else {
+    round.after(move).is_over()
+  }
 
   next = round.after(move)
   tried = next.latest_move()
@@ -31,12 +45,7 @@ pub fn try_out(round: Round, move: Move) -> Trial {
 // Returns the move that scores the most at once, and the first of equals.
 fn richest_move(round: Round) -> Move {
   proved require not round.is_over() and round.has_spare_cards(0)
-  claim round.refusal(result) is none
-  claim every other: Move {
-    if round.refusal(other) is none {
-      round.after(other).latest_points() <= round.after(result).latest_points()
-    }
-  }
+  claim is_richest(round, result)
 
   round.legal_moves().max_by(move => round.after(move).latest_points())
     else panic("there's a legal move")
