@@ -22,20 +22,19 @@ None.
     the time.
 12. After an accepted change, every brick whose value or owner it altered is drawn, with its new
     value and owner.
-13. If I type the `change` that a change offers, as my next line, it's accepted, and everything is as
-    it was before my mistake, including the computer's later choices.
+13. If I type the `change` that a change offers, as my next line, it's accepted, and everything is
+    as it was before my mistake, including the computer's later choices.
 14. From 1,000 up, a number of points has its comma wherever it's printed. The numbers in an
     equation aren't points.
 
 ## Other rules
-- The higher total wins, and equal totals are a draw. Both players get the same cards, face up.
-- A hand has one card more than the opener needs, and there's no drawing. 0 is a card like any other.
+- A hand has one card more than the opener needs, and there's no drawing. 0 is a card like any
+  other.
 - A move that needs elimination is pointed out when it's played, but not when it's tried.
 - An equation isn't broken to fit the terminal, even if it takes over 100 columns.
 - The game waits after each round, so that `why` can still be asked.
 - A tried move that would end the round has no richest answer. An illegal try gets the refusal that
   the move would.
-- Whether `review` judges a move depends on how many more can follow it, played or not.
 - A review lists a round only if it has a move. It names a costliest move only for a player who has
   one that wasn't best, and Red's comes first.
 - `undo` and `change` work between the rounds and after the duel.
@@ -52,7 +51,7 @@ None.
   and even if the move is the same as before.
 - Commands ignore case and extra spaces, and a line may be of any length. `b2=5` is a move too, even
   after `try` or `change 2`. An empty line is `next`, `?` is `help`, and `q` and `exit` are `quit`.
-- A line isn't a command if it has an `=` anywhere else, if a move's number has more than two digits,
-  or if a change lacks its number, its brick or its card.
+- A line isn't a command if it has an `=` anywhere else, if a move's number has more than two
+  digits, or if a change lacks its number, its brick or its card.
 - Quitting, or the end of the input, exits with 0. A bad option exits with 2, a closed output pipe
   with 141, and any other failure to read or write with 1.
